@@ -1,0 +1,18 @@
+# Notes
+
+## Open questions
+- **Where does soil enter and leave the site?** The spec names no gate, borrow pit or tip. So a trip
+  on or off the site counts the same for every cell, and only hauls within the site are shortened.
+- **Is imported soil the same as the site's?** The spec gives one set of densities, so it's taken to be.
+- **Which units?** The spec names none. Lengths are in metres, and densities in kg/m³.
+
+## Rules that must always hold
+1. No soil appears or vanishes: what's dug plus what's brought in weighs exactly as much as what's
+   placed plus what's hauled away.
+2. Carrying out the plan leaves every cell at its proposed elevation, and no cell is both dug and
+   filled.
+3. Shortage or surplus is decided by mass, and I never pay to bring soil in while I haul soil away.
+4. A move's bank, loose and compacted volumes are the same soil, and one kind is never taken for
+   another.
+5. A missing elevation is never guessed, and its cell is never left out unless I ask.
+6. Soil isn't hauled much further than it has to be.
