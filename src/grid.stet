@@ -1,0 +1,90 @@
+// A rectangular grid of elevations, and how to read one from CSV.
+import csv
+
+// A length or an elevation, to the millimetre.
+pub type Metres = Decimal(3)
+
+// Both count from 1, as in a spreadsheet.
+pub data Position { row: Int, column: Int }
+
+pub Position is Shown {
+  fn text(self) -> Text { "row {@row}, column {@column}" }
+}
+
+pub data Shape { rows: Size, columns: Size } where rows >= 1 and columns >= 1
+
+pub Shape is Shown {
+  fn text(self) -> Text { "{@rows.with_noun("row", "rows")} of {@columns}" }
+}
+
+// Cells are numbered from 0, a row at a time.
+pub fn Shape.position(self, cell: Size) -> Position {
+  Position { row: cell / @columns + 1, column: cell % @columns + 1 }
+}
+
+// There's an elevation for each cell, which is none if it's missing.
+pub type Grid { pub readonly shape: Shape, pub readonly elevations: List<Metres?> }
+  claim @elevations.size == @shape.rows * @shape.columns
+
+pub type GridError =
+  | empty
+  | ragged(row: Int, cells: Size, expected: Size)
+  | not_an_elevation(Position)
+
+pub GridError is Shown {
+  fn text(self) -> Text {
+    match self {
+      :empty => "the grid has no cells"
+      :ragged(row, cells, expected) =>
+        "row {row} has {cells.with_noun("cell", "cells")}, but row 1 has {expected}"
+      :not_an_elevation(position) => "{position} isn't an elevation in metres"
+    }
+  }
+}
+
+pub fn Grid.of_rows(rows: [List<Metres?>]) -> Grid fails GridError {
+  columns = rows.first()?.size else fail :empty
+  var elevations = List<Metres?>()
+  for at, row in rows {
+    invariant elevations.size == at * columns
+
+    if row.size != columns { fail :ragged(at + 1, row.size, columns) }
+    elevations.extend(row)
+  }
+
+  if columns == 0 { fail :empty }
+  Grid { shape: Shape { rows: rows.size, columns }, elevations }
+}
+
+const byte_order_mark = "\u{feff}"
+
+// Reads a line of elevations for each row, with no header, and rounds them to the millimetre.
+pub fn Grid.from_csv(text: Str) -> Grid fails GridError | csv.ParseError {
+  var reader = csv.reader_with_blank_lines(text.trim_prefix(byte_order_mark), ',')
+  var rows = List<List<Metres?>>()
+  while reader.next() {
+    // In a grid with one column, a blank line is a missing elevation. In any other, it's spacing.
+    is_blank = reader.row.size == 1 and reader.row[0].is_blank()
+    if is_blank and rows.first() is some(first) and first.size > 1 { continue }
+
+    var row = List<Metres?>()
+    for at, cell in reader.row {
+      row.push(read_elevation(cell.trim(), Position { row: rows.size + 1, column: at + 1 }))
+    }
+
+    rows.push(row)
+  }
+
+  Grid.of_rows(rows)
+}
+
+// Survey software writes this where it has no data. Read as a height, it would be a 10 km pit.
+const no_data: Metres = -9999
+
+fn read_elevation(text: Str, position: Position) -> Metres? fails GridError {
+  if text.lower_ascii() is "" | "na" | "nan" { return none }
+  elevation = Metres.read(text) else read_rounded(text) else fail :not_an_elevation(position)
+  if elevation == no_data { none } else { elevation }
+}
+
+fn read_rounded(text: Str) -> Metres? { Metres.from_float(try text.to_float(), :half_even) }

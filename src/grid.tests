@@ -1,0 +1,47 @@
+import csv
+
+fn printed(text: Str) -> Text {
+  grid = Grid.from_csv(text)
+  cells = grid.elevations.map(cell => if cell is some(metres) { "{metres}" } else { "?" })
+  "{grid.shape}: {cells.join(" ")}"
+}
+
+test "a grid is read a row at a time" {
+  expect printed("1,2.5,-3\n4,5,6.125\n") == "2 rows of 3: 1.000 2.500 -3.000 4.000 5.000 6.125"
+  expect Shape { rows: 2, columns: 3 }.position(3) == Position { row: 2, column: 1 }
+}
+
+test "a spreadsheet's export is read" {
+  expect printed("\u{feff}\"1\", 2\r\n3 ,4e1\r\n\r\n") == "2 rows of 2: 1.000 2.000 3.000 40.000"
+}
+
+test "elevations are rounded to the millimetre" {
+  expect printed("100.33333333,101.23400115966796875,-0.0006")
+    == "1 row of 3: 100.333 101.234 -0.001"
+}
+
+test "each way to write a missing elevation" {
+  expect printed("0,{each("", " ", "NA", "NaN", "nan", "-9999", "-9999.000")}")
+    == "1 row of 2: 0.000 ?"
+}
+
+test "a blank line in a single column is a missing elevation" {
+  expect printed("\n1\n\n2\n") == "4 rows of 1: ? 1.000 ? 2.000"
+}
+
+test "what isn't a grid is refused" {
+  expect printed("") fails GridError.empty
+  expect Grid.of_rows([[], []]) fails GridError.empty
+  expect printed("1,2\n3\n") fails GridError.ragged(2, 1, 2)
+  expect printed("1,\"2") fails csv.ParseError { line: 1, .. }
+  expect printed("1,2\n{each("x", "inf", "1e30", "3 m")},4") fails GridError.not_an_elevation(
+    Position { row: 2, column: 1 }
+  )
+}
+
+test "damaged input is read or refused, and never panics" (position: u16, new_byte: Ascii?) {
+  var input = copy "1.5,\"-2\",NA\r\n\n4e1,,-9999\n".bytes
+  at = Int(position) % input.size
+  if new_byte is some(byte) { input[at] = byte } else { input.truncate(at) }
+  _ = Grid.from_csv(input.utf8_lossy()) catch _ { return }
+}
