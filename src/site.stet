@@ -1,0 +1,149 @@
+// Compares two grids, and works out how much soil each cell gives or takes.
+import ./grid { Grid, Metres, Position, Shape }
+import ./soil { Density, Micrograms, Soil, max_micrograms }
+
+pub type CellSize = Metres where it > 0, "must be more than 0"
+
+// What to do with a cell that lacks an elevation in either grid. One that's skipped is left as it
+// is, though trucks may cross it.
+pub type Missing = refuse | skip
+
+pub type Surface = existing | proposed
+
+// Made by `Site.new`. The lists have an item for each cell.
+pub type Site {
+  pub readonly shape: Shape,
+  pub readonly cell_size: CellSize,
+  pub readonly soil: Soil,
+  pub readonly cut: List<Micrograms>,
+  pub readonly fill: List<Micrograms>,
+  pub readonly skipped_cells: Size,
+}
+  claim @cut.size == @shape.rows * @shape.columns and @fill.size == @cut.size
+  claim every cell in 0..@cut.size { @cut[cell] == 0 or @fill[cell] == 0 }
+  claim @cut.sum() <= max_micrograms and @fill.sum() <= max_micrograms
+
+pub type SiteError =
+  | different_shapes(existing: Shape, proposed: Shape)
+  | missing_elevation(Surface, Position)
+  | too_much_soil
+
+pub SiteError is Shown {
+  fn text(self) -> Text {
+    match self {
+      :different_shapes(existing, proposed) =>
+        "the existing grid has {existing}, but the proposed grid has {proposed}"
+      :missing_elevation(surface, position) => "the {surface} grid has no elevation at {position}"
+      :too_much_soil => "the cut or the fill is over 9 trillion tonnes, which is too much to count"
+    }
+  }
+}
+
+// The micrograms of soil that would lie between two elevations of a cell, if `top` is the higher.
+spec fn layer(top: Metres?, bottom: Metres?, cell_size: Metres, density: Int) -> Int {
+  if top is some(high) and bottom is some(low) and high > low {
+    (high.units - low.units) * (cell_size.units * cell_size.units) * density
+  } else {
+    0
+  }
+}
+
+// Each cell is a square, `cell_size` wide, whose ground is level at the grid's elevation.
+pub fn Site.new(
+  existing: Grid,
+  proposed: Grid,
+  cell_size: CellSize,
+  soil: Soil,
+  missing: Missing = :refuse,
+) -> Site fails SiteError {
+  spec before = existing.elevations
+  spec after = proposed.elevations
+
+  claim if succeeds {
+    result.shape == existing.shape and result.shape == proposed.shape
+  }
+
+  claim if succeeds { result.cell_size == cell_size and result.soil == soil }
+
+  // Digging its cut at bank density, or placing its fill at compacted density, takes a cell from
+  // the one elevation to the other.
+  claim if succeeds {
+    every cell in 0..result.cut.size {
+      result.cut[cell] == layer(before[cell], after[cell], cell_size, soil.bank)
+        and result.fill[cell] == layer(after[cell], before[cell], cell_size, soil.compacted)
+    }
+  }
+
+  // No cell is left out unless the caller asks.
+  claim if succeeds and missing is :refuse {
+    every cell in 0..before.size { before[cell] is not none and after[cell] is not none }
+  }
+
+  shape = existing.shape
+  if shape != proposed.shape { fail :different_shapes(shape, proposed.shape) }
+  if missing is :refuse {
+    refuse_gaps(existing, :existing)
+    refuse_gaps(proposed, :proposed)
+  }
+
+  var skipped_cells = 0
+  for cell, elevation in existing.elevations {
+    if elevation is none or proposed.elevations[cell] is none { skipped_cells += 1 }
+  }
+
+  Site {
+    shape,
+    cell_size,
+    soil,
+    cut: weigh_layers(existing.elevations, proposed.elevations, cell_size, soil.bank),
+    fill: weigh_layers(proposed.elevations, existing.elevations, cell_size, soil.compacted),
+    skipped_cells,
+  }
+}
+
+fn refuse_gaps(grid: Grid, surface: Surface) fails SiteError {
+  if grid.elevations.find_where(elevation => elevation is none) is some(cell) {
+    fail :missing_elevation(surface, grid.shape.position(cell))
+  }
+}
+
+fn weigh_layers(
+  tops: [Metres?],
+  bottoms: [Metres?],
+  cell_size: CellSize,
+  density: Density,
+) -> List<Micrograms> fails SiteError {
+  require tops.size == bottoms.size
+  claim if succeeds { result.size == tops.size and result.sum() <= max_micrograms }
+  claim if succeeds {
+    every cell in 0..tops.size {
+      result[cell] == layer(tops[cell], bottoms[cell], cell_size, density)
+    }
+  }
+
+  var masses = List<Micrograms>(), total: Micrograms = 0
+  for cell, top in tops {
+    mass = weigh_layer(top, bottoms[cell], cell_size, density) else fail :too_much_soil
+    total = Micrograms.of(total + mass) else fail :too_much_soil
+    masses.push(mass)
+  }
+
+  masses
+}
+
+// Returns none if the mass is too great.
+fn weigh_layer(
+  top: Metres?,
+  bottom: Metres?,
+  cell_size: CellSize,
+  density: Density,
+) -> Micrograms? {
+  claim if result is some(mass) { mass == layer(top, bottom, cell_size, density) }
+
+  (some(high), some(low)) = (top, bottom) else return 0
+  if high <= low { return 0 }
+  depth = i128(high.units) - low.units
+  area = i128(cell_size.units) * cell_size.units
+  volume = try depth.checked_mul(area)
+  Micrograms.of(try volume.checked_mul(density))
+}
