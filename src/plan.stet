@@ -1,0 +1,53 @@
+// Plans the moves that take a site to its proposed elevations.
+import ./ledger { Ledger, Move, brought_to, is_sound, taken_from }
+import ./site { Site }
+import ./soil { Mass, Quantity }
+
+pub data Plan {
+  moves: List<Move>,
+  dug: Quantity,
+  imported: Quantity,
+  placed: Quantity,
+  exported: Quantity,
+}
+
+pub fn Plan.new(site: Site) -> Plan {
+  spec cut = site.cut.sum()
+  spec fill = site.fill.sum()
+
+  // The moves take exactly its cut from each cell, and bring it exactly its fill.
+  claim every cell in 0..site.cut.size {
+    taken_from(result.moves, :cell(cell)) == site.cut[cell]
+      and brought_to(result.moves, :cell(cell)) == site.fill[cell]
+  }
+
+  claim every move in result.moves { is_sound(move, site.cut.size, site.soil) }
+
+  // The totals are those of the moves.
+  claim result.dug.mass.micrograms == cut and result.placed.mass.micrograms == fill
+  claim result.imported.mass.micrograms == taken_from(result.moves, :off_site)
+  claim result.exported.mass.micrograms == brought_to(result.moves, :off_site)
+  claim site.soil.agrees_with(result.dug) and site.soil.agrees_with(result.imported)
+  claim site.soil.agrees_with(result.placed) and site.soil.agrees_with(result.exported)
+
+  // Mass balances, and nobody pays to bring soil in while hauling soil away.
+  claim result.dug.mass.micrograms + result.imported.mass.micrograms
+    == result.placed.mass.micrograms + result.exported.mass.micrograms
+  claim result.imported.mass.micrograms == 0 or result.exported.mass.micrograms == 0
+
+  dug = site.cut.sum()
+  placed = site.fill.sum()
+  shortage = max(placed - dug, 0)
+  surplus = max(dug - placed, 0)
+
+  var books = Ledger.new(site.soil, site.cut + [shortage], site.fill + [surplus])
+  books.haul_the_rest()
+
+  Plan {
+    moves: books.moves,
+    dug: site.soil.measure(Mass { micrograms: dug }),
+    imported: site.soil.measure(Mass { micrograms: shortage }),
+    placed: site.soil.measure(Mass { micrograms: placed }),
+    exported: site.soil.measure(Mass { micrograms: surplus }),
+  }
+}
