@@ -11,6 +11,13 @@ pub Position is Shown {
   fn text(self) -> Text { "row {@row}, column {@column}" }
 }
 
+// The straight-line distance, in cell widths.
+pub fn Position.cells_to(self, other: Position) -> F64 {
+  down = F64(other.row - @row)
+  across = F64(other.column - @column)
+  (down * down + across * across).sqrt()
+}
+
 pub data Shape { rows: Size, columns: Size } where rows >= 1 and columns >= 1
 
 pub Shape is Shown {

@@ -1,10 +1,17 @@
 // Records moves, and keeps count of the soil that each place has yet to give or take.
+import ./site { Site }
 import ./soil { Mass, Micrograms, Quantity, Soil }
 
 // `Shape.position` gives a cell's row and column.
 pub type Place = cell(Size) | off_site
 
 pub data Move { from: Place, to: Place, quantity: Quantity }
+
+// The straight line between the two cells' centres, in metres. An import or an export has none.
+pub fn Move.distance(self, site: Site) -> F64? {
+  (:cell(from), :cell(to)) = (@from, @to) else return none
+  site.shape.position(from).cells_to(site.shape.position(to)) * F64(site.cell_size)
+}
 
 pub spec fn taken_from(moves: [Move], place: Place) -> Int {
   moves.sum(move => if move.from == place { move.quantity.mass.micrograms } else { 0 })

@@ -11,6 +11,8 @@ pub data Plan {
   exported: Quantity,
 }
 
+pub type Balance = shortage | balanced | surplus
+
 pub fn Plan.new(site: Site) -> Plan {
   spec cut = site.cut.sum()
   spec fill = site.fill.sum()
@@ -50,4 +52,32 @@ pub fn Plan.new(site: Site) -> Plan {
     placed: site.soil.measure(Mass { micrograms: placed }),
     exported: site.soil.measure(Mass { micrograms: surplus }),
   }
+}
+
+pub fn Plan.balance(self) -> Balance {
+  if @imported.mass.micrograms > 0 {
+    :shortage
+  } else if @exported.mass.micrograms > 0 {
+    :surplus
+  } else {
+    :balanced
+  }
+}
+
+// The shortage or surplus is decided by mass.
+pub proof fn balance_goes_by_mass(site: Site) {
+  claim (Plan.new(site).balance() is :shortage) == (site.cut.sum() < site.fill.sum())
+  claim (Plan.new(site).balance() is :surplus) == (site.cut.sum() > site.fill.sum())
+}
+
+// In metres, weighted by mass. It's none if nothing is hauled within the site.
+pub fn Plan.average_haul(self, site: Site) -> F64? {
+  var mass = 0.0, mass_by_distance = 0.0
+  for move in @moves {
+    distance = move.distance(site) else continue
+    mass += F64(move.quantity.mass.micrograms)
+    mass_by_distance += F64(move.quantity.mass.micrograms) * distance
+  }
+
+  if mass > 0.0 { mass_by_distance / mass } else { none }
 }

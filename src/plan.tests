@@ -1,5 +1,4 @@
 import ./grid { Grid, Metres }
-import ./ledger { Place }
 import ./soil { Soil }
 
 const clay = Soil { bank: 1800, loose: 1440, compacted: 2000 }
