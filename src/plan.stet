@@ -1,5 +1,6 @@
 // Plans the moves that take a site to its proposed elevations.
 import ./ledger { Ledger, Move, brought_to, is_sound, taken_from }
+import ./routes { short_routes }
 import ./site { Site }
 import ./soil { Mass, Quantity }
 
@@ -43,6 +44,10 @@ pub fn Plan.new(site: Site) -> Plan {
   surplus = max(dug - placed, 0)
 
   var books = Ledger.new(site.soil, site.cut + [shortage], site.fill + [surplus])
+  for route in short_routes(site) { books.haul(route.from, route.to) }
+
+  // This makes the imports or exports. It would finish the job after any routes at all, so the
+  // claims don't depend on the search.
   books.haul_the_rest()
 
   Plan {

@@ -1,0 +1,224 @@
+// Finds a cheap way for soil to flow from cut to fill, by the network simplex method.
+//
+// The flow runs along a tree. Its nodes are the cells, and its root is everywhere off the site.
+// Whatever a branch has over goes up to its parent, and whatever it lacks comes down, so any tree
+// is a plan. Swapping one edge at a time for a better one makes it a cheap plan.
+import ./grid { Shape }
+
+internal type FlowTree {
+  shape: Shape,
+  // The root is the node after the last cell, and has no entry in these three lists.
+  pub readonly parent: List<Size>,
+  // What goes from a cell to its parent, or if it's negative, the other way. Nothing comes down
+  // from the root.
+  flow: List<i128>,
+  length: List<Int>,
+  // Scratch space for `meeting_point`.
+  last_visit: List<Int>,
+  visit: Int = 0,
+}
+
+// Lengths are whole numbers of this fraction of a cell's width, so that rounding can't make the
+// search go around in circles.
+const length_scale = 65536.0
+
+fn length_of(down: Int, across: Int) -> Int {
+  (F64(down * down + across * across).sqrt() * length_scale).ceil().to_int()
+    else panic("a grid that fits in memory isn't that wide")
+}
+
+data Step { down: Int, across: Int, length: Int }
+
+// The 16 moves of a chess king and knight. No direction is more than 13.3° from one of them, so a
+// path of these steps is at most 1 / cos(13.3°), or 2.8%, longer than the straight line.
+const steps: List<Step> = list_steps()
+
+fn list_steps() -> List<Step> {
+  var found = List<Step>()
+  for down in -2..=2 {
+    for across in -2..=2 {
+      if down.gcd(across) == 1 {
+        found.push(Step { down, across, length: length_of(down, across) })
+      }
+    }
+  }
+
+  found
+}
+
+// `excess` is each cell's cut less its fill. What's left over in all leaves the site.
+internal fn FlowTree.cheapest(shape: Shape, excess: [i128]) -> FlowTree {
+  require excess.size == shape.rows * shape.columns and excess.sum() >= 0
+
+  var tree = FlowTree.new(shape, comb(shape), excess)
+  while tree.improve() {}
+  tree
+}
+
+// Each cell hangs from the one to its left, and the first column from the top.
+fn comb(shape: Shape) -> List<Size> {
+  cell_count = shape.rows * shape.columns
+  List.filled_by(cell_count, cell => {
+    if cell == 0 {
+      cell_count
+    } else if cell % shape.columns == 0 {
+      cell - shape.columns
+    } else {
+      cell - 1
+    }
+  })
+}
+
+fn FlowTree.new(shape: Shape, take parent: List<Size>, excess: [i128]) -> FlowTree {
+  root = parent.size
+  length = List.filled_by(root, cell => {
+    if parent[cell] == root { return 0 }
+    from = shape.position(cell)
+    to = shape.position(parent[cell])
+    length_of(to.row - from.row, to.column - from.column)
+  })
+
+  var flow = copy excess
+  for cell in leaves_first(parent) {
+    if parent[cell] != root { flow[parent[cell]] += flow[cell] }
+  }
+
+  FlowTree { shape, parent, flow, length, last_visit: List.filled(root, 0) }
+}
+
+// Lists the cells so that each comes before its parent.
+internal fn leaves_first(parent: [Size]) -> List<Size> {
+  var children_left = List.filled(parent.size + 1, 0), order = List<Size>()
+  for node in parent { children_left[node] += 1 }
+  for start in 0..parent.size {
+    var cell = start
+    while cell <= start and children_left[cell] == 0 {
+      order.push(cell)
+      cell = parent[cell]
+      children_left[cell] -= 1
+    }
+  }
+
+  order
+}
+
+// What it costs to send a little more soil from a cell to its parent. Against the flow, that's a
+// saving.
+fn FlowTree.cost_up(self, cell: Size) -> Int {
+  if @flow[cell] >= 0 { @length[cell] } else { -@length[cell] }
+}
+
+// What it costs to send a little more soil from each node to the root, along the tree.
+fn FlowTree.costs_to_root(self) -> List<Int> {
+  var costs = List.filled(@parent.size + 1, 0)
+  for cell in reverse leaves_first(@parent) { costs[cell] = costs[@parent[cell]] + @cost_up(cell) }
+  costs
+}
+
+// Tries the most promising shortcut from each cell, and returns whether any was worth taking.
+//
+// The costs go stale as the tree changes, but they only pick what to try. A pass that changes
+// nothing has seen the true ones, and so shows that no flow made of `steps` is cheaper.
+fn FlowTree.improve(edit self) -> Bool {
+  costs = @costs_to_root()
+  root = @parent.size
+  var is_changed = false
+  for row in 0..@shape.rows {
+    for column in 0..@shape.columns {
+      cell = row * @shape.columns + column
+      var best = root, best_length = 0, best_cost = 0
+      for step in steps {
+        if not (0 <= row + step.down < @shape.rows and 0 <= column + step.across < @shape.columns) {
+          continue
+        }
+
+        neighbour = cell + step.down * @shape.columns + step.across
+        cost = step.length + costs[neighbour]
+        if cost < best_cost {
+          (best, best_length, best_cost) = (neighbour, step.length, cost)
+        }
+      }
+
+      if best_cost < costs[cell] and @try_shortcut(cell, best, best_length) { is_changed = true }
+    }
+  }
+
+  is_changed
+}
+
+// The nearest node that's at or above both of these. They take turns to climb, so that a near one
+// is found quickly.
+fn FlowTree.meeting_point(edit self, first: Size, second: Size) -> Size {
+  root = @parent.size
+  @visit += 1
+  var climber = first, other = second
+  while climber != root or other != root {
+    if climber != root {
+      if @last_visit[climber] == @visit { return climber }
+      @last_visit[climber] = @visit
+      climber = @parent[climber]
+    }
+
+    swap(edit climber, edit other)
+  }
+
+  root
+}
+
+// If a new edge is shorter than the way through the tree, diverts all that it can along that edge,
+// and drops an edge that this leaves empty. Returns whether it did.
+fn FlowTree.try_shortcut(edit self, from: Size, to: Size, length: Int) -> Bool {
+  top = @meeting_point(from, to)
+
+  // Among edges that empty together, the one that's dropped is the last on the way from `top` down
+  // to `from`, over to `to` and back up. That's Cunningham's rule, which makes the search end.
+  var saving = -length, amount = i128.max_value(), dropped = top, is_above_from = true
+  var cell = from
+  while cell != top {
+    saving += @cost_up(cell)
+    if 0 <= @flow[cell] < amount { (amount, dropped) = (@flow[cell], cell) }
+    cell = @parent[cell]
+  }
+
+  cell = to
+  while cell != top {
+    saving -= @cost_up(cell)
+    if 0 < -@flow[cell] <= amount {
+      (amount, dropped, is_above_from) = (-@flow[cell], cell, false)
+    }
+
+    cell = @parent[cell]
+  }
+
+  if saving <= 0 { return false }
+  @add_flow(from, top, -amount)
+  @add_flow(to, top, amount)
+  if is_above_from {
+    @rehang(from, to, amount, length, dropped)
+  } else {
+    @rehang(to, from, -amount, length, dropped)
+  }
+
+  true
+}
+
+fn FlowTree.add_flow(edit self, start: Size, top: Size, amount: i128) {
+  var cell = start
+  while cell != top {
+    @flow[cell] += amount
+    cell = @parent[cell]
+  }
+}
+
+// Hangs `start` from a new parent, and turns over the edges from there up to `dropped`, which loses
+// its old one.
+fn FlowTree.rehang(edit self, start: Size, parent: Size, flow: i128, length: Int, dropped: Size) {
+  var cell = start, new_parent = parent, new_flow = flow, new_length = length
+  loop {
+    old_parent = replace(edit @parent[cell], new_parent)
+    new_flow = -replace(edit @flow[cell], new_flow)
+    new_length = replace(edit @length[cell], new_length)
+    if cell == dropped { return }
+    (cell, new_parent) = (old_parent, cell)
+  }
+}
