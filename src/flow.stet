@@ -50,22 +50,35 @@ fn list_steps() -> List<Step> {
 internal fn FlowTree.cheapest(shape: Shape, excess: [i128]) -> FlowTree {
   require excess.size == shape.rows * shape.columns and excess.sum() >= 0
 
-  var tree = FlowTree.new(shape, comb(shape), excess)
+  var tree = FlowTree.new(shape, first_parents(shape, excess), excess)
   while tree.improve() {}
   tree
 }
 
-// Each cell hangs from the one to its left, and the first column from the top.
-fn comb(shape: Shape) -> List<Size> {
-  cell_count = shape.rows * shape.columns
-  List.filled_by(cell_count, cell => {
-    if cell == 0 {
-      cell_count
-    } else if cell % shape.columns == 0 {
-      cell - shape.columns
-    } else {
-      cell - 1
-    }
+// Solves a coarser grid, whose cells are blocks of 2 by 2, and joins the blocks' top left corners
+// in the same way. That settles where soil goes over long distances, which is slow to find cell by
+// cell.
+fn first_parents(shape: Shape, excess: [i128]) -> List<Size> {
+  root = excess.size
+  if root == 1 { return [root] }
+
+  coarse = Shape { rows: shape.rows.ceil_div(2), columns: shape.columns.ceil_div(2) }
+  blocks = List<Size>.filled_by(
+    root,
+    cell => cell / shape.columns / 2 * coarse.columns + cell % shape.columns / 2,
+  )
+  var block_excess = List.filled(coarse.rows * coarse.columns, i128(0))
+  for cell, block in blocks { block_excess[block] += excess[cell] }
+  block_parents = FlowTree.cheapest(coarse, block_excess).parent
+
+  var corners = List<Size>.filled_by(
+    block_excess.size,
+    block => 2 * (block / coarse.columns * shape.columns + block % coarse.columns),
+  )
+  corners.push(root)
+  List.filled_by(root, cell => {
+    block = blocks[cell]
+    if cell == corners[block] { corners[block_parents[block]] } else { corners[block] }
   })
 }
 
