@@ -46,12 +46,26 @@ fn list_steps() -> List<Step> {
   found
 }
 
+// On a large site, nearly all of the passes would go on the last 0.2%. With the 2.8% that `steps`
+// may add, stopping there leaves the cost within 3% of the least that straight hauls allow.
+const near_enough = 1.002
+
+// A check takes about as long as two passes.
+const passes_per_check = 8
+
 // `excess` is each cell's cut less its fill. What's left over in all leaves the site.
-internal fn FlowTree.cheapest(shape: Shape, excess: [i128]) -> FlowTree {
+internal fn FlowTree.cheap(shape: Shape, excess: [i128]) -> FlowTree {
   require excess.size == shape.rows * shape.columns and excess.sum() >= 0
 
   var tree = FlowTree.new(shape, first_parents(shape, excess), excess)
-  while tree.improve() {}
+  var passes = 0
+  while tree.improve() {
+    passes += 1
+    if passes % passes_per_check == 0 and tree.cost() <= tree.lower_bound(excess) * near_enough {
+      break
+    }
+  }
+
   tree
 }
 
@@ -69,7 +83,7 @@ fn first_parents(shape: Shape, excess: [i128]) -> List<Size> {
   )
   var block_excess = List.filled(coarse.rows * coarse.columns, i128(0))
   for cell, block in blocks { block_excess[block] += excess[cell] }
-  block_parents = FlowTree.cheapest(coarse, block_excess).parent
+  block_parents = FlowTree.cheap(coarse, block_excess).parent
 
   var corners = List<Size>.filled_by(
     block_excess.size,
@@ -134,29 +148,59 @@ fn FlowTree.costs_to_root(self) -> List<Int> {
 // nothing has seen the true ones, and so shows that no flow made of `steps` is cheaper.
 fn FlowTree.improve(edit self) -> Bool {
   costs = @costs_to_root()
-  root = @parent.size
   var is_changed = false
-  for row in 0..@shape.rows {
-    for column in 0..@shape.columns {
-      cell = row * @shape.columns + column
-      var best = root, best_length = 0, best_cost = 0
-      for step in steps {
-        if not (0 <= row + step.down < @shape.rows and 0 <= column + step.across < @shape.columns) {
-          continue
-        }
-
-        neighbour = cell + step.down * @shape.columns + step.across
-        cost = step.length + costs[neighbour]
-        if cost < best_cost {
-          (best, best_length, best_cost) = (neighbour, step.length, cost)
-        }
-      }
-
-      if best_cost < costs[cell] and @try_shortcut(cell, best, best_length) { is_changed = true }
+  for cell in 0..@parent.size {
+    shortcut = best_shortcut(@shape, costs, cell)
+    if shortcut.cost < costs[cell] and @try_shortcut(cell, shortcut.to, shortcut.length) {
+      is_changed = true
     }
   }
 
   is_changed
+}
+
+data Shortcut { to: Size, length: Int, cost: Int }
+
+// The cheapest way to the root that starts with one step, or that leaves the site at once for free.
+fn best_shortcut(shape: Shape, costs: [Int], cell: Size) -> Shortcut {
+  row = cell / shape.columns
+  column = cell % shape.columns
+  var best = Shortcut { to: costs.size - 1, length: 0, cost: 0 }
+  for step in steps {
+    if 0 <= row + step.down < shape.rows and 0 <= column + step.across < shape.columns {
+      to = cell + step.down * shape.columns + step.across
+      cost = step.length + costs[to]
+      if cost < best.cost { best = Shortcut { to, length: step.length, cost } }
+    }
+  }
+
+  best
+}
+
+// Mass times length, over all the edges.
+fn FlowTree.cost(self) -> F64 {
+  var total = 0.0
+  for cell, flow in @flow { total += F64(flow.abs()) * F64(@length[cell]) }
+  total
+}
+
+// No flow made of `steps` costs less than this. Once the cells' costs are lowered until no shortcut
+// is left, any move is at least as long as the drop in cost between its ends.
+fn FlowTree.lower_bound(self, excess: [i128]) -> F64 {
+  var costs = @costs_to_root()
+
+  // Two sweeps are enough, since a shortest path can take all of its forward steps first.
+  for cell in 0..excess.size {
+    costs[cell] = min(costs[cell], best_shortcut(@shape, costs, cell).cost)
+  }
+
+  for cell in reverse 0..excess.size {
+    costs[cell] = min(costs[cell], best_shortcut(@shape, costs, cell).cost)
+  }
+
+  var total = 0.0
+  for cell, mass in excess { total += F64(mass) * F64(costs[cell]) }
+  total
 }
 
 // The nearest node that's at or above both of these. They take turns to climb, so that a near one
