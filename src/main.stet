@@ -2,11 +2,8 @@
 import cli
 import io
 import system
-import ./grid { Grid }
-import ./plan { Plan }
+import /cutfill { CellSize, Density, Grid, Missing, Plan, Site, Soil }
 import ./report
-import ./site { CellSize, Missing, Site }
-import ./soil { Density, Soil }
 
 // Plans the soil moves that grade a site. EXISTING and PROPOSED are CSV grids of elevations in
 // metres. The moves go to standard output as CSV, and the totals to standard error.
@@ -49,8 +46,8 @@ fn read_grid(file: cli.File) -> Grid {
 fn read_site(options: Options) -> Site {
   existing = read_grid(options.existing)
   proposed = read_grid(options.proposed)
-  densities = Soil { bank: options.bank, loose: options.loose, compacted: options.compacted }
-  Site.new(existing, proposed, options.cell_size, densities, options.missing) catch e {
+  soil = Soil { bank: options.bank, loose: options.loose, compacted: options.compacted }
+  Site.new(existing, proposed, options.cell_size, soil, options.missing) catch e {
     hint = if e is :missing_elevation(_, _) {
       " (--missing skip leaves such cells out)"
     } else {
@@ -62,16 +59,16 @@ fn read_site(options: Options) -> Site {
 }
 
 fn run(options: Options) {
-  compared = read_site(options)
-  grading = Plan.new(compared)
+  site = read_site(options)
+  plan = Plan.new(site)
   io.with_stdout(add => {
     add(report.moves_header)
-    for move in grading.moves { add(report.move_line(compared, move)) }
+    for move in plan.moves { add(report.move_line(site, move)) }
   }) catch e {
     fail Failure { exit_code: lost_output, message: "the moves are incomplete: {e}" }
   }
 
-  io.print_error(report.summary(compared, grading).trim_end())
+  io.print_error(report.summary(site, plan).trim_end())
 }
 
 fn main() -> u8 {

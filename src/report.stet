@@ -1,9 +1,6 @@
 // Words a plan: its moves as CSV, and its totals as a table.
 import unicode
-import ./ledger { Move, Place }
-import ./plan { Plan }
-import ./site { Site }
-import ./soil { Quantity }
+import /cutfill { Move, Place, Plan, Quantity, Site }
 
 pub const moves_header =
   "kind,from_row,from_column,to_row,to_column,distance_m,mass_kg,bank_m3,loose_m3,compacted_m3\n"
