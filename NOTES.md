@@ -16,3 +16,13 @@
    another.
 5. A missing elevation is never guessed, and its cell is never left out unless I ask.
 6. Soil isn't hauled much further than it has to be.
+
+## Other rules
+- Any densities of at least 1 kg/m³ are accepted, in any order, since rock is lighter compacted than
+  it was in the bank.
+- A cell's width is refused, and not rounded, if it isn't a whole number of millimetres.
+- A site whose cut or fill is over 9 trillion tonnes is refused, since its volumes might not fit.
+- A haul may cross a skipped cell.
+- Blank lines in a grid are ignored, except before its first row, or in a grid of one column, where
+  each is a row with one missing elevation.
+- Hauls are listed first, and then imports or exports. Their order isn't a schedule.

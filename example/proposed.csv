@@ -1,0 +1,3 @@
+100,100,100
+100,100,100
+100,100,100
