@@ -38,6 +38,10 @@ pub fn Plan.new(site: Site) -> Plan {
     == result.placed.mass.micrograms + result.exported.mass.micrograms
   claim result.imported.mass.micrograms == 0 or result.exported.mass.micrograms == 0
 
+  // Shortage or surplus is decided by mass.
+  claim (result.balance() is :shortage) == (cut < fill)
+  claim (result.balance() is :surplus) == (cut > fill)
+
   dug = site.cut.sum()
   placed = site.fill.sum()
   shortage = max(placed - dug, 0)
@@ -67,12 +71,6 @@ pub fn Plan.balance(self) -> Balance {
   } else {
     :balanced
   }
-}
-
-// The shortage or surplus is decided by mass.
-pub proof fn balance_goes_by_mass(site: Site) {
-  claim (Plan.new(site).balance() is :shortage) == (site.cut.sum() < site.fill.sum())
-  claim (Plan.new(site).balance() is :surplus) == (site.cut.sum() > site.fill.sum())
 }
 
 // In metres, weighted by mass. It's none if nothing is hauled within the site.
