@@ -53,8 +53,6 @@ pub fn Grid.of_rows(rows: [List<Metres?>]) -> Grid fails GridError {
   columns = rows.first()?.size else fail :empty
   var elevations = List<Metres?>()
   for at, row in rows {
-    invariant elevations.size == at * columns
-
     if row.size != columns { fail :ragged(at + 1, row.size, columns) }
     elevations.extend(row)
   }
