@@ -25,7 +25,14 @@ pub Shape is Shown {
 }
 
 // Cells are numbered from 0, a row at a time.
+pub spec fn Shape.cell_at(self, position: Position) -> Int {
+  (position.row - 1) * @columns + (position.column - 1)
+}
+
 pub fn Shape.position(self, cell: Size) -> Position {
+  claim result.row >= 1 and 1 <= result.column <= @columns and @cell_at(result) == cell
+  claim (result.row <= @rows) == (cell < @rows * @columns)
+
   Position { row: cell / @columns + 1, column: cell % @columns + 1 }
 }
 
@@ -50,6 +57,38 @@ pub GridError is Shown {
 }
 
 pub fn Grid.of_rows(rows: [List<Metres?>]) -> Grid fails GridError {
+  // Every rectangle with a cell in it is accepted, and nothing else is.
+  claim succeeds
+    == (rows.size > 0 and rows[0].size > 0 and rows.all(row => row.size == rows[0].size))
+  claim if fails :ragged(row, cells, expected) {
+    1 <= row <= rows.size
+      and cells == rows[row - 1].size
+      and expected == rows[0].size
+      and cells != expected
+  }
+
+  claim if succeeds {
+    result.shape.rows == rows.size and result.shape.columns == rows[0].size
+  }
+
+  // Each elevation is kept, and its cell's number gives back the row and column that it came from.
+  claim if succeeds {
+    every row in 0..rows.size {
+      every column in 0..rows[row].size {
+        result.elevations[row * result.shape.columns + column] == rows[row][column]
+      }
+    }
+  }
+
+  claim if succeeds {
+    every cell in 0..result.elevations.size {
+      position = result.shape.position(cell)
+      result.elevations[cell] == rows[position.row - 1][position.column - 1]
+    }
+  }
+
+  claim never panics
+
   columns = rows.first()?.size else fail :empty
   var elevations = List<Metres?>()
   for at, row in rows {

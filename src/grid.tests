@@ -1,4 +1,5 @@
 import csv
+import random
 
 fn printed(text: Str) -> Text {
   grid = Grid.from_csv(text)
@@ -33,10 +34,49 @@ test "what isn't a grid is refused" {
   expect printed("") fails GridError.empty
   expect Grid.of_rows([[], []]) fails GridError.empty
   expect printed("1,2\n3\n") fails GridError.ragged(2, 1, 2)
+  expect printed("\n1,2\n") fails GridError.ragged(2, 2, 1)
   expect printed("1,\"2") fails csv.ParseError { line: 1, .. }
   expect printed("1,2\n{each("x", "inf", "1e30", "3 m")},4") fails GridError.not_an_elevation(
     Position { row: 2, column: 1 }
   )
+}
+
+type Side = Int where 1 <= it <= 6
+
+// The proofs start at `Grid.of_rows`, so this covers the way from the text to there.
+test "each elevation in a CSV file is read into its own row and column" (
+  rows: Side,
+  columns: Side,
+  seed: u32,
+) {
+  var rng = random.new(seed), text = "", written = List<(Position, Metres?)>()
+  for row in 1..=rows {
+    for column in 1..=columns {
+      metres = Metres.units(rng.between(-9_000_000, 9_000_000))
+      spellings: List<(Text, Metres?)> = [
+        ("{metres}", metres),
+        (" {metres} ", metres),
+        ("\"{metres}\"", metres),
+        ("{metres.units}e-3", metres),
+        ("{metres}49", metres),
+        ("", none),
+        ("NA", none),
+        ("-9999", none),
+      ]
+      (spelling, elevation) = spellings[rng.below(spellings.size)]
+      text.add(if column == 1 { spelling } else { ",{spelling}" })
+      written.push((Position { row, column }, elevation))
+    }
+
+    text.add(if rng.chance(0.5) { "\n" } else { "\r\n" })
+    if columns > 1 and rng.chance(0.2) { text.add("\n") }
+  }
+
+  grid = Grid.from_csv(text)
+  expect grid.shape == Shape { rows, columns } and grid.elevations.size == written.size
+  for cell, elevation in grid.elevations {
+    expect (grid.shape.position(cell), elevation) == written[cell]
+  }
 }
 
 test "damaged input is read or refused, and never panics" (position: u16, new_byte: Ascii?) {
