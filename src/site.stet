@@ -48,6 +48,19 @@ spec fn layer(top: Metres?, bottom: Metres?, cell_size: Metres, density: Int) ->
   }
 }
 
+// The same, over all the cells.
+spec fn layers(tops: [Metres?], bottoms: [Metres?], cell_size: Metres, density: Int) -> Int {
+  require tops.size == bottoms.size
+
+  range_list(0, tops.size).sum(cell => layer(tops[cell], bottoms[cell], cell_size, density))
+}
+
+spec fn is_gap(grid: Grid, position: Position) -> Bool {
+  1 <= position.row <= grid.shape.rows
+    and 1 <= position.column <= grid.shape.columns
+    and grid.elevations[grid.shape.cell_at(position)] is none
+}
+
 // Each cell is a square, `cell_size` wide, whose ground is level at the grid's elevation.
 pub fn Site.new(
   existing: Grid,
@@ -58,6 +71,30 @@ pub fn Site.new(
 ) -> Site fails SiteError {
   spec before = existing.elevations
   spec after = proposed.elevations
+
+  // A site is refused for these three reasons, and for no other.
+  claim fails
+    == (existing.shape != proposed.shape
+      or (missing is :refuse and (before.has(none) or after.has(none)))
+      or layers(before, after, cell_size, soil.bank) > max_micrograms
+      or layers(after, before, cell_size, soil.compacted) > max_micrograms)
+  claim never panics
+  claim terminates
+
+  // The reason that's given is true.
+  claim if fails :different_shapes(first, second) {
+    first == existing.shape and second == proposed.shape and first != second
+  }
+
+  claim if fails :missing_elevation(surface, position) {
+    missing is :refuse and is_gap(if surface is :existing { existing } else { proposed }, position)
+  }
+
+  claim if fails :too_much_soil {
+    existing.shape == proposed.shape
+      and (layers(before, after, cell_size, soil.bank) > max_micrograms
+        or layers(after, before, cell_size, soil.compacted) > max_micrograms)
+  }
 
   claim if succeeds {
     result.shape == existing.shape and result.shape == proposed.shape
@@ -114,6 +151,8 @@ fn weigh_layers(
   density: Density,
 ) -> List<Micrograms> fails SiteError {
   require tops.size == bottoms.size
+  claim fails == (layers(tops, bottoms, cell_size, density) > max_micrograms)
+  claim if fails { fails :too_much_soil }
   claim if succeeds { result.size == tops.size and result.sum() <= max_micrograms }
   claim if succeeds {
     every cell in 0..tops.size {
@@ -122,7 +161,15 @@ fn weigh_layers(
   }
 
   var masses = List<Micrograms>(), total: Micrograms = 0
+  spec weights =
+    range_list(0, tops.size).map(cell => layer(tops[cell], bottoms[cell], cell_size, density))
+  prove weights.sum() == layers(tops, bottoms, cell_size, density)
+  prove every weight in weights { weight >= 0 }
   for cell, top in tops {
+    invariant total == weights[..cell].sum()
+
+    prove weights.sum() == weights[..cell].sum() + weights[cell] + weights[cell + 1..].sum()
+    prove weights[cell + 1..].sum() >= 0
     mass = weigh_layer(top, bottoms[cell], cell_size, density) else fail :too_much_soil
     total = Micrograms.of(total + mass) else fail :too_much_soil
     masses.push(mass)
@@ -138,6 +185,7 @@ fn weigh_layer(
   cell_size: CellSize,
   density: Density,
 ) -> Micrograms? {
+  claim (result is none) == (layer(top, bottom, cell_size, density) > max_micrograms)
   claim if result is some(mass) { mass == layer(top, bottom, cell_size, density) }
 
   (some(high), some(low)) = (top, bottom) else return 0

@@ -41,8 +41,11 @@ test "a skipped cell is counted, and neither cut nor filled" {
   expect compared.skipped_cells == 3
 }
 
+// The claims share `max_micrograms` with the code, so this is what holds it at 9 trillion tonnes.
 test "more soil than can be counted is refused" {
   expect site("5000000000000", "0", cell_size: 1).cut == [max_micrograms]
   expect site("5000000000000,0.001", "0,0", cell_size: 1) fails SiteError.too_much_soil
+  expect site("0", "4500000000000", cell_size: 1).fill == [max_micrograms]
+  expect site("0,0", "4500000000000,0.001", cell_size: 1) fails SiteError.too_much_soil
   expect site("-9e15", "9e15", cell_size: 9_000_000_000_000_000) fails SiteError.too_much_soil
 }
