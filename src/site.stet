@@ -116,6 +116,12 @@ pub fn Site.new(
     every cell in 0..before.size { before[cell] is not none and after[cell] is not none }
   }
 
+  // Those that are left out are counted, once each.
+  claim if succeeds {
+    result.skipped_cells
+      == range_list(0, before.size).count(cell => before[cell] is none or after[cell] is none)
+  }
+
   shape = existing.shape
   if shape != proposed.shape { fail :different_shapes(shape, proposed.shape) }
   if missing is :refuse {
