@@ -10,6 +10,7 @@ import ./src/site
 import ./src/soil
 
 pub type Metres = grid.Metres
+pub type Ordinal = grid.Ordinal
 pub type Position = grid.Position
 pub type Shape = grid.Shape
 pub type Grid = grid.Grid

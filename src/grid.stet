@@ -4,15 +4,27 @@ import csv
 // A length or an elevation, to the millimetre.
 pub type Metres = Decimal(3)
 
-// Both count from 1, as in a spreadsheet.
-pub data Position { row: Int, column: Int }
+// Rows and columns count from 1, as in a spreadsheet, and so go one further than a `Size`.
+pub type Ordinal = Int where 1 <= it <= (1 << 56) + 1
+
+pub data Position { row: Ordinal, column: Ordinal }
 
 pub Position is Shown {
   fn text(self) -> Text { "row {@row}, column {@column}" }
 }
 
+// By Pythagoras, the square of the straight-line distance, in cell widths.
+pub spec fn Position.squared_cells_to(self, other: Position) -> F64 {
+  rows = F64(other.row - @row)
+  columns = F64(other.column - @column)
+  rows * rows + columns * columns
+}
+
 // The straight-line distance, in cell widths.
 pub fn Position.cells_to(self, other: Position) -> F64 {
+  spec squared = @squared_cells_to(other)
+  claim 0.0 <= result <= 1e18 and (result * result - squared).abs() <= squared * 1e-14 + 1e-30
+
   down = F64(other.row - @row)
   across = F64(other.column - @column)
   (down * down + across * across).sqrt()
@@ -30,8 +42,9 @@ pub spec fn Shape.cell_at(self, position: Position) -> Int {
 }
 
 pub fn Shape.position(self, cell: Size) -> Position {
-  claim result.row >= 1 and 1 <= result.column <= @columns and @cell_at(result) == cell
+  claim result.column <= @columns and @cell_at(result) == cell
   claim (result.row <= @rows) == (cell < @rows * @columns)
+  claim never panics
 
   Position { row: cell / @columns + 1, column: cell % @columns + 1 }
 }

@@ -9,8 +9,18 @@ pub data Move { from: Place, to: Place, quantity: Quantity }
 
 // The straight line between the two cells' centres, in metres. An import or an export has none.
 pub fn Move.distance(self, site: Site) -> F64? {
+  claim (result is none) == (@from is :off_site or @to is :off_site)
+
+  // The squares agree to about 12 digits.
+  claim if (@from, @to, result) is (:cell(from), :cell(to), some(metres)) {
+    squared = site.shape.position(from).squared_cells_to(site.shape.position(to))
+    cells = metres / (F64(site.cell_size.units) / 1000.0)
+    metres >= 0.0 and (cells * cells - squared).abs() <= squared * 1e-12 + 1e-20
+  }
+
   (:cell(from), :cell(to)) = (@from, @to) else return none
-  site.shape.position(from).cells_to(site.shape.position(to)) * F64(site.cell_size)
+  width = F64(site.cell_size.units) / 1000.0
+  site.shape.position(from).cells_to(site.shape.position(to)) * width
 }
 
 pub spec fn taken_from(moves: [Move], place: Place) -> Int {

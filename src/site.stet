@@ -56,8 +56,8 @@ spec fn layers(tops: [Metres?], bottoms: [Metres?], cell_size: Metres, density: 
 }
 
 spec fn is_gap(grid: Grid, position: Position) -> Bool {
-  1 <= position.row <= grid.shape.rows
-    and 1 <= position.column <= grid.shape.columns
+  position.row <= grid.shape.rows
+    and position.column <= grid.shape.columns
     and grid.elevations[grid.shape.cell_at(position)] is none
 }
 
