@@ -73,14 +73,41 @@ pub fn Plan.balance(self) -> Balance {
   }
 }
 
+// The mass that goes from one cell to another, which leaves out imports and exports.
+spec fn hauled(moves: [Move]) -> Int {
+  moves.sum(move => if move.from is :cell(_) and move.to is :cell(_) {
+    move.quantity.mass.micrograms
+  } else {
+    0
+  })
+}
+
+// Each haul's mass times its distance, added up.
+spec fn haulage(moves: [Move], site: Site) -> F64 {
+  last = moves.last() else return 0.0
+  earlier = haulage(moves[..moves.size - 1], site)
+  match last.distance(site) {
+    some(metres) => earlier + F64(last.quantity.mass.micrograms) * metres
+    none => earlier
+  }
+}
+
 // In metres, weighted by mass. It's none if nothing is hauled within the site.
 pub fn Plan.average_haul(self, site: Site) -> F64? {
-  var mass = 0.0, mass_by_distance = 0.0
-  for move in @moves {
+  claim (result is none) == (hauled(@moves) == 0)
+  claim if result is some(average) {
+    identical(average, haulage(@moves, site) / F64(hauled(@moves)))
+  }
+
+  var mass: i128 = 0, mass_by_distance = 0.0
+  for at, move in @moves {
+    invariant mass == hauled(@moves[..at])
+    invariant identical(mass_by_distance, haulage(@moves[..at], site))
+
     distance = move.distance(site) else continue
-    mass += F64(move.quantity.mass.micrograms)
+    mass += move.quantity.mass.micrograms
     mass_by_distance += F64(move.quantity.mass.micrograms) * distance
   }
 
-  if mass > 0.0 { mass_by_distance / mass } else { none }
+  if mass > 0 { mass_by_distance / F64(mass) } else { none }
 }

@@ -34,6 +34,18 @@ test "a site that's all cut, all fill or already at grade" {
   expect plan_for("1,2", "1,2").moves.is_empty()
 }
 
+fn average_for(existing: Str, proposed: Str) -> F64? {
+  site = Site.new(Grid.from_csv(existing), Grid.from_csv(proposed), 10, clay)
+  Plan.new(site).average_haul(site)
+}
+
+test "the average haul goes by mass, and leaves out imports and exports" {
+  // Three parts go 10 m, and one goes 30 m.
+  expect average_for("-3.6,3,0,1", "0,0,0,0") == 15.0
+  expect average_for(each("-9,3,0,1", "-3.6,3,0,9"), "0,0,0,0") == 15.0
+  expect average_for(each("1,2", "-1,-2", "0,0"), "0,0") is none
+}
+
 type Height = Int where -5000 <= it <= 5000  // In millimetres.
 type Density = Int where 1 <= it <= 3000
 type Width = Int where 1 <= it <= 5
@@ -74,4 +86,21 @@ test "carrying out the moves brings every cell to its proposed elevation" (
     expect existing[cell] - dug[cell] / (area * bank) + placed[cell] / (area * compacted)
       == proposed[cell]
   }
+}
+
+// This isn't a claim, since the prover doesn't follow the rounding of masses too large for an Int.
+test "the average haul is between the shortest and the longest" (
+  heights: List<Height>,
+  columns: Width,
+) {
+  site = Site.new(grid_of(heights, columns), grid_of(heights.map(_ => 0), columns), 10, clay, :skip)
+  plan = Plan.new(site)
+  distances = plan.moves.filter_map(move => move.distance(site))
+  average = plan.average_haul(site) else {
+    expect distances.is_empty()
+    return
+  }
+
+  expect distances.any(metres => metres <= average + 1e-9)
+  expect distances.any(metres => metres >= average - 1e-9)
 }
