@@ -23,3 +23,12 @@ test "a mass prints as exact kilograms" {
   expect Mass { micrograms: 2_500_000_000 }.text() == "2.5"
   expect Mass { micrograms: 1 }.text() == "0.000000001"
 }
+
+test "no digit of a mass is lost in print" (micrograms: Micrograms) {
+  text = Mass { micrograms }.text()
+  (whole, fraction) = text.cut('.')
+  digits = whole + (fraction else "").pad_end(9, '0')
+  var printed: i128 = 0
+  for digit in digits.bytes { printed = printed * 10 + (digit - '0') }
+  expect printed == micrograms
+}

@@ -1,0 +1,167 @@
+// Runs the command on generated sites, and checks all that it prints against the numbers that it
+// was given. Nothing here calls the library, so the two can't share a mistake.
+import csv
+import random
+import server/scenarios { run_command }
+import ./main
+
+type Side = Int where 1 <= it <= 5
+type Width = Int where 1 <= it <= 20_000
+type Density = Int where 1 <= it <= 3000
+type Depth = Int where 0 <= it <= 5000
+
+type Thousandths = Decimal(3)
+type Kilograms = Decimal(9)  // Its units are micrograms.
+
+// Lengths are in millimetres, and the elevations are listed a row at a time.
+data Job {
+  columns: Side,
+  width: Width,
+  bank: Density,
+  loose: Density,
+  compacted: Density,
+  existing: List<Int?>,
+  proposed: List<Int?>,
+}
+
+fn Job.csv_of(self, elevations: [Int?]) -> Text {
+  var text = ""
+  for cell, elevation in elevations {
+    text.add(if elevation is some(mm) { "{Thousandths.units(mm)}" } else { "NA" })
+    text.add(if (cell + 1) % @columns == 0 { "\n" } else { "," })
+  }
+
+  text
+}
+
+// The micrograms between two elevations of a cell, if `top` is the higher.
+fn Job.weigh(self, top: Int?, bottom: Int?, density: Density) -> Int {
+  (some(high), some(low)) = (top, bottom) else return 0
+  max(high - low, 0) * @width * @width * density
+}
+
+fn number(text: Str) -> F64 { text.to_float() else panic("{text} isn't a number") }
+
+fn whole_number(text: Str) -> Int { text.to_int() else panic("{text} isn't a whole number") }
+
+// Reads a printed mass, and expects its bank, loose and compacted volumes after it.
+fn Job.read_micrograms(self, fields: [Text]) -> Int {
+  expect fields.size == 4
+  mass = Kilograms.read(fields[0]) else panic("{fields[0]} isn't a mass")
+  for at, density in [@bank, @loose, @compacted] {
+    volume = Thousandths.read(fields[at + 1]) else panic("{fields[at + 1]} isn't a volume")
+    litre = density * 1_000_000
+    expect 2 * (volume.units * litre - mass.units).abs() <= litre
+  }
+
+  mass.units
+}
+
+// Returns none for an end of a move that's off the site.
+fn Job.read_cell(self, row: Str, column: Str) -> Int? {
+  if row == "" and column == "" { return none }
+  expect 1 <= whole_number(column) <= @columns
+  (whole_number(row) - 1) * @columns + whole_number(column) - 1
+}
+
+fn Job.expect_report(self, moves: Str, totals: Str) {
+  cells = @existing.size
+  var to_dig = List.filled_by(cells, cell => @weigh(@existing[cell], @proposed[cell], @bank))
+  var to_place = List.filled_by(cells, cell => @weigh(@proposed[cell], @existing[cell], @compacted))
+  (dug, placed) = (to_dig.sum(), to_place.sum())
+
+  var imported = 0, exported = 0, haulage = 0.0
+  for fields in csv.rows(moves, ',')[1..] {
+    from = @read_cell(fields[1], fields[2])
+    to = @read_cell(fields[3], fields[4])
+    mass = @read_micrograms(fields[6..])
+    expect mass > 0
+    if from is some(cell) { to_dig[cell] -= mass } else { imported += mass }
+    if to is some(cell) { to_place[cell] -= mass } else { exported += mass }
+    if (from, to) is (some(start), some(end)) {
+      down = F64(start / @columns - end / @columns)
+      metres = down.hypot(F64(start % @columns - end % @columns)) * F64(@width) / 1000.0
+      expect fields[0] == "haul" and (number(fields[5]) - metres).abs() <= 0.005001
+      expect imported == 0 and exported == 0  // Hauls are listed first.
+      haulage += F64(mass) * metres
+    } else {
+      expect fields[0] == if from is none { "import" } else { "export" }
+      expect fields[5] == ""
+    }
+  }
+
+  expect to_dig.all(left => left == 0) and to_place.all(left => left == 0)
+  expect imported == max(placed - dug, 0) and exported == max(dug - placed, 0)
+
+  lines = totals.lines()
+  expect @read_micrograms(words_after(lines[1], "dug")) == dug
+  expect @read_micrograms(words_after(lines[2], "brought in")) == imported
+  expect @read_micrograms(words_after(lines[3], "placed")) == placed
+  expect @read_micrograms(words_after(lines[4], "hauled away")) == exported
+  expect lines[6]
+    == if dug < placed {
+      "The site is short: bring in {words_after(lines[2], "brought in")[2]} loose m³."
+    } else if dug > placed {
+      "The site has a surplus: haul away {words_after(lines[4], "hauled away")[2]} loose m³."
+    } else {
+      "The site balances."
+    }
+
+  var line_count = 7
+  if min(dug, placed) > 0 {
+    average = number(words_after(lines[line_count], "The average haul within the site is")[0])
+    expect (average - haulage / F64(min(dug, placed))).abs() <= 0.005001
+    line_count += 1
+  }
+
+  skipped = List
+    .filled_by(cells, cell => @existing[cell] is none or @proposed[cell] is none)
+    .count(is_gap => is_gap)
+  if skipped > 0 {
+    expect whole_number(words_after(lines[line_count], "Left out")[0]) == skipped
+    line_count += 1
+  }
+
+  expect lines.size == line_count
+}
+
+fn words_after(line: Str, start: Str) -> List<Text> {
+  rest = line.strip_prefix(start) else panic("{line} doesn't start with {start}")
+  rest.words().map(word => Text(word))
+}
+
+test "the printed moves bring the site to grade, and every printed number agrees with them" (
+  rows: Side,
+  columns: Side,
+  width: Width,
+  bank: Density,
+  loose: Density,
+  compacted: Density,
+  depth: Depth,
+  seed: u32,
+) with scenarios {
+  var rng = random.new(seed)
+  elevations = List<Int?>.filled_by(2 * rows * columns, _ => {
+    if rng.chance(0.05) { none } else { rng.between(-depth, depth) }
+  })
+
+  job = Job {
+    columns,
+    width,
+    bank,
+    loose,
+    compacted,
+    existing: elevations[..rows * columns],
+    proposed: elevations[rows * columns..],
+  }
+
+  scenarios.run(main.main, autostart: false, () => {
+    scenarios.write_file("existing", job.csv_of(job.existing))
+    scenarios.write_file("proposed", job.csv_of(job.proposed))
+    soil = "--bank {bank} --loose {loose} --compacted {compacted}"
+    result =
+      run_command("existing proposed --cell-size {Thousandths.units(width)} {soil} --missing skip")
+    expect result.exit_code == 0
+    job.expect_report(result.stdout, result.stderr)
+  })
+}
