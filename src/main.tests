@@ -17,6 +17,9 @@ fn with_grids(scene: fn()) {
       ("gap", "10,\n10.5,10\n"),
       ("wide", "1,2,3\n"),
       ("typo", "10,1O\n"),
+      ("empty", ""),
+      ("ragged", "10,10\n10\n"),
+      ("peak", "1e12,10\n10,10\n"),
       ("quote", "10,\"10\n"),
     ],
     scene,
@@ -80,6 +83,13 @@ test "bad grids are refused" with scenarios {
     )
     expect_refusal("typo flat {options}", 1, "typo: row 1, column 2 isn't an elevation in metres")
     expect_refusal("quote flat {options}", 1, "quote: a quote isn't closed, on line 1")
+    expect_refusal("empty flat {options}", 1, "empty: the grid has no cells")
+    expect_refusal("flat ragged {options}", 1, "ragged: row 2 has 1 cell, but row 1 has 2")
+    expect_refusal(
+      "peak flat {options}",
+      1,
+      "the cut or the fill is over 9 trillion tonnes, which is too much to count",
+    )
     expect_refusal("flat absent {options}", 2, "absent: no such file or folder")
   })
 }

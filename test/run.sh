@@ -29,5 +29,11 @@ expect_text err 'The site is short: bring in 13.889 loose'
 expect_exit 2 "$PROGRAM" existing.csv missing.csv "$@"
 expect_text err 'no such file or folder'
 
+# A full disk mustn't leave part of a plan that looks like all of it.
+if [ -w /dev/full ]; then
+  expect_exit 3 sh -c '"$@" > /dev/full' sh "$PROGRAM" existing.csv proposed.csv "$@"
+  expect_text err 'the moves are incomplete'
+fi
+
 expect_exit 0 "$PROGRAM" --help
 expect_text out usage
