@@ -23,3 +23,28 @@ test "the lower bound is never above the least cost, and meets it in the end" (
   expect bounds.all(bound => bound <= least) and bounds.last() == least
   expect FlowTree.cheap(shape, excess).cost() <= least * 1.002
 }
+
+// This and the test above are the two halves of the argument that the 3% bound holds at any size.
+test "in any direction, the detour of the steps and an early stop come to under 3%" {
+  side = 81
+  shape = Shape { rows: side, columns: side }
+  centre = side * side / 2
+
+  // The centre's cost starts so low that every cell's cheapest way leads there.
+  head_start = 1 << 40
+  var costs = List.filled(side * side + 1, 0)
+  costs[centre] = -head_start
+  for cell in 0..side * side {
+    costs[cell] = min(costs[cell], best_shortcut(shape, costs, cell).cost)
+  }
+
+  for cell in reverse 0..side * side {
+    costs[cell] = min(costs[cell], best_shortcut(shape, costs, cell).cost)
+  }
+
+  for cell in 0..side * side {
+    straight = F64(cell / side - side / 2).hypot(F64(cell % side - side / 2))
+    by_steps = F64(costs[cell] + head_start) / length_scale
+    expect straight <= by_steps and by_steps * near_enough <= straight * 1.03
+  }
+}

@@ -52,8 +52,22 @@ fn least_average_haul(cuts: [List<Int>]) -> F64? {
   if best.total == 0 { none } else { F64(best.cost(micrometres)) / 1e6 / F64(best.total) }
 }
 
+// `Plan.new` pairs off whatever the routes leave, however far apart it is, and so would hide this.
+fn expect_no_haul_left(site: Site) {
+  var cut = copy site.cut, fill = copy site.fill
+  for route in short_routes(site) {
+    mass = min(cut[route.from], fill[route.to])
+    expect mass > 0
+    cut[route.from] -= mass
+    fill[route.to] -= mass
+  }
+
+  expect cut.sum() == 0 or fill.sum() == 0
+}
+
 fn expect_short_hauls(cuts: [List<Int>]) {
   site = site_of(cuts)
+  expect_no_haul_left(site)
   average = Plan.new(site).average_haul(site)
   least = least_average_haul(cuts)
   expect (average is none) == (least is none)
@@ -89,4 +103,24 @@ test "a random site's hauls are within 3% of the shortest" (
     tilt = if is_tilted { (2 * column - columns + 1).sign() * depth } else { 0 }
     rng.between(-depth, depth) + tilt
   })))
+}
+
+type Patches = Int where 1 <= it <= 60
+
+// The exact solver can cope with these, since few of their cells have any cut or fill.
+test "on a wide or a narrow site with scattered work, hauls are within 3% of the shortest" (
+  patches: Patches,
+  seed: u32,
+) {
+  var rng = random.new(seed)
+  shapes = [(1, 1500), (1500, 1), (2, 700), (500, 3), (13, 130), (41, 39)]
+  (most_rows, most_columns) = shapes[rng.below(shapes.size)]
+  rows = rng.between(most_rows.ceil_div(2), most_rows)
+  columns = rng.between(most_columns.ceil_div(2), most_columns)
+  var cuts = List.filled(rows, List.filled(columns, 0))
+  for _ in 0..2 * patches {
+    cuts[rng.below(rows)][rng.below(columns)] = rng.between(-1000, 1000)
+  }
+
+  expect_short_hauls(cuts)
 }
