@@ -12,7 +12,7 @@ awk 'BEGIN {
 }'
 
 "$PROGRAM" existing.csv proposed.csv --cell-size 10 --bank 1800 --loose 1440 --compacted 2000 \
-  > moves.csv
+  > moves.csv 2> totals || { cat totals; exit 1; }
 
 # A millimetre of a cell weighs 180 kg as bank soil and 200 kg compacted, so these sums are exact.
 awk -F, '
@@ -32,3 +32,37 @@ awk -F, '
     }
   }
 ' existing.csv proposed.csv moves.csv
+
+# Each line's volumes are those of its mass, and the totals are those of the lines.
+awk '
+  function fail(why) { print why ": " $0; has_failed = 1; exit 1 }
+  function is_near(a, b, slack) { return a - b <= slack && b - a <= slack }
+  function check_volumes(at) {
+    if (!is_near($(at + 1), $at / 1800, 0.000501) || !is_near($(at + 2), $at / 1440, 0.000501) \
+      || !is_near($(at + 3), $at / 2000, 0.000501)) fail("wrong volume")
+  }
+  function check_total(kilograms) {
+    if ($(NF - 3) != kilograms) fail("wrong total")
+    check_volumes(NF - 3)
+    totals++
+  }
+  FILENAME == "moves.csv" && FNR > 1 {
+    check_volumes(7)
+    mass[$1] += $7
+    if ($1 != "haul") next
+    metres = 10 * sqrt(($4 - $2) ^ 2 + ($5 - $3) ^ 2)
+    if (!is_near($6, metres, 0.00501)) fail("wrong distance")
+    haulage += $7 * metres
+  }
+  /^dug/ { check_total(mass["haul"] + mass["export"]) }
+  /^brought in/ { check_total(mass["import"] + 0) }
+  /^placed/ { check_total(mass["haul"] + mass["import"]) }
+  /^hauled away/ { check_total(mass["export"] + 0) }
+  /^The average haul/ {
+    if (!is_near($(NF - 1), haulage / mass["haul"], 0.00501)) fail("wrong average")
+    # The least for this site is unknown, but a plan that averages 3137.25 m has been found.
+    if ($(NF - 1) > 3137.25 * 1.03) fail("long hauls")
+    totals++
+  }
+  END { if (!has_failed && totals != 5) { print "a total is missing"; exit 1 } }
+' FS=, moves.csv FS=' ' totals
