@@ -51,6 +51,9 @@ pub fn Soil.measure(self, mass: Mass) -> Quantity {
   // All three volumes are the same soil, to the nearest litre.
   claim result.mass == mass and @agrees_with(result)
 
+  // They fit their types, for any mass and any densities.
+  claim never panics
+
   Quantity {
     mass,
     bank: Bank.units(litres(mass, @bank)),
