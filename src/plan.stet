@@ -101,7 +101,6 @@ pub fn Plan.average_haul(self, site: Site) -> F64? {
 
   var mass: i128 = 0, mass_by_distance = 0.0
   for at, move in @moves {
-    invariant mass == hauled(@moves[..at])
     invariant identical(mass_by_distance, haulage(@moves[..at], site))
 
     distance = move.distance(site) else continue

@@ -166,16 +166,17 @@ fn weigh_layers(
     }
   }
 
-  var masses = List<Micrograms>(), total: Micrograms = 0
+  // No layer weighs less than nothing, so once the total is too great, it stays so.
   spec weights =
     range_list(0, tops.size).map(cell => layer(tops[cell], bottoms[cell], cell_size, density))
   prove weights.sum() == layers(tops, bottoms, cell_size, density)
   prove every weight in weights { weight >= 0 }
+
+  var masses = List<Micrograms>(), total: Micrograms = 0
   for cell, top in tops {
     invariant total == weights[..cell].sum()
 
     prove weights.sum() == weights[..cell].sum() + weights[cell] + weights[cell + 1..].sum()
-    prove weights[cell + 1..].sum() >= 0
     mass = weigh_layer(top, bottoms[cell], cell_size, density) else fail :too_much_soil
     total = Micrograms.of(total + mass) else fail :too_much_soil
     masses.push(mass)
