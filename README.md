@@ -34,8 +34,9 @@ each move as a mass and as bank, loose and compacted volumes.
   Rows and columns count from 1. Masses are exact. Each volume is rounded to the litre, so a column of
   them may not add up to exactly its total.
 - **Hauls** are straight lines between cells' centres. Mass times distance, over the whole site, is
-  within 3% of the least possible. A grid of 300 by 300 takes about a second, and 1,000 by 1,000
-  takes 10 to 30 seconds.
+  within 3% of the least possible. On rolling or sloping ground, a grid of 300 by 300 takes about a
+  second, and 1,000 by 1,000 takes 10 to 30 seconds. If cut and fill are scattered at random from
+  cell to cell and nearly balance, those take about 5 seconds and 5 minutes.
 - **The exit code** is 1 for a bad grid, 2 for a bad option or an unreadable file, and 3 if output
   was lost.
 
@@ -63,21 +64,50 @@ row and column.
 
 ## What's proved
 
-Of every site and plan that the library returns:
+Grids and sites:
 
+- `Grid.of_rows` accepts every rectangle that has a cell, and nothing else. It keeps each elevation
+  in its own row and column, and a cell's number gives back that row and column.
+- `Site.new` refuses a site if the grids differ in shape, if an elevation is missing and you didn't
+  ask to skip such cells, or if the cut or the fill is over the limit on mass. It accepts every other
+  site, never panics, and gives a reason that's true.
 - Each cell's cut weighs what lies above its proposed elevation at bank density, and its fill weighs
   what's lacking at compacted density. No cell has both.
+- A skipped cell is neither cut nor filled, and is counted once.
+
+Every plan that `Plan.new` returns:
+
 - The moves take exactly its cut from each cell and bring it exactly its fill, and so leave it at its
   proposed elevation.
 - What's dug plus what's brought in weighs exactly as much as what's placed plus what's hauled away.
 - Shortage or surplus goes by mass, and no plan both imports and exports.
 - The three volumes of each move and each total match its mass, to the nearest litre.
-- A grid with a missing elevation is refused unless you ask to skip such cells, and then they're
-  neither cut nor filled.
+
+Distances, for calls that return:
+
+- A haul's distance is the straight line between its cells' centres, to about 12 digits. An import or
+  an export has none.
+- The average haul is the sum of each haul's mass times its distance, over the mass that's hauled, as
+  floating point works that out. Imports and exports don't count, and it's none just when nothing is
+  hauled within the site.
+
+The proofs start at rows of elevations, and stop at the values that the library returns. None covers
+reading CSV, the search for short hauls or the command. They assume that memory doesn't run out.
 
 ## What's only tested
 
-- That valid grids are accepted, and that planning finishes without a panic, up to a million cells.
-- The 3% bound on hauls, against an exact solver on grids of up to 11 by 11. src/flow.stet says why it
-  holds at any size.
-- Reading CSV, the count of skipped cells, distances, and all that the command prints.
+- **That planning ends without a panic,** on sites of up to a million cells. The search's indexes and
+  sums are checked as it runs, and whatever routes it picks, the proofs above hold.
+- **The 3% bound on hauls.** src/flow.stet argues that it holds at any size. It's compared with an
+  exact solver on dense sites of up to 11 by 11, and on sparse ones up to 1,500 cells long.
+  test/hauls.sh compares it with sites that are built around a known best plan, up to 1,000 by 1,000
+  and 200,000 cells long.
+- **That the kinds of volume can't be mixed.** The compiler enforces it, and test/volumes.sh checks
+  that it refuses to pass, add, compare or cast one as another. A caller can still convert on purpose,
+  as with `.units` or `from_decimal`.
+- **Reading CSV:** that each number lands in its own row and column, how it's rounded, and which
+  cells count as missing.
+- **All that the command prints.** Each move, volume, distance and total is read back and checked, on
+  generated sites of up to 5 by 5, and on one of a million cells.
+- That the limit on mass is 9 trillion tonnes, and that rounding leaves the average haul between the
+  shortest and the longest.
