@@ -33,6 +33,9 @@ expect_text err 'no such file or folder'
 if [ -w /dev/full ]; then
   expect_exit 3 sh -c '"$@" > /dev/full' sh "$PROGRAM" existing.csv proposed.csv "$@"
   expect_text err 'the moves are incomplete'
+
+  # Only the totals say that cells were left out, so losing them isn't a success either.
+  expect_exit 3 sh -c '"$@" 2> /dev/full' sh "$PROGRAM" existing.csv proposed.csv "$@"
 fi
 
 expect_exit 0 "$PROGRAM" --help
