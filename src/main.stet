@@ -59,6 +59,12 @@ fn read_site(options: Options) -> Site {
 }
 
 fn run(options: Options) {
+  // A run succeeds only if the moves and the totals were both written, and no write was lost.
+  claim if succeeds { io.with_stdout returned _ and Stderr.write returned :done }
+  claim if succeeds {
+    io.with_stdout never failed and Stderr.write never returned :failed(_)
+  }
+
   site = read_site(options)
   plan = Plan.new(site)
   io.with_stdout(add => {
