@@ -37,8 +37,8 @@ each move as a mass and as bank, loose and compacted volumes.
   within 3% of the least possible. On rolling or sloping ground, a grid of 300 by 300 takes about a
   second, and 1,000 by 1,000 takes 10 to 30 seconds. If cut and fill are scattered at random from
   cell to cell and nearly balance, those take about 5 seconds and 5 minutes.
-- **The exit code** is 1 for a bad grid, 2 for a bad option or an unreadable file, and 3 if output
-  was lost.
+- **The exit code** is 1 for a bad grid, 2 for a bad option or an unreadable file, and 3 if the
+  moves or the totals couldn't all be written. It's 141 if the moves' reader leaves, as `head` does.
 
 ## The library
 
@@ -91,8 +91,13 @@ Distances, for calls that return:
   floating point works that out. Imports and exports don't count, and it's none just when nothing is
   hauled within the site.
 
-The proofs start at rows of elevations, and stop at the values that the library returns. None covers
-reading CSV, the search for short hauls or the command. They assume that memory doesn't run out.
+The command:
+
+- Its run fails if writing the moves or the totals does. The exit code for that is only tested.
+
+The other proofs start at rows of elevations, and stop at the values that the library returns. None
+covers reading CSV, the search for short hauls or what the command prints. They assume that memory
+doesn't run out.
 
 ## What's only tested
 

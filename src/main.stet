@@ -74,7 +74,10 @@ fn run(options: Options) {
     fail Failure { exit_code: lost_output, message: "the moves are incomplete: {e}" }
   }
 
-  io.print_error(report.summary(site, plan).trim_end())
+  // `io.print_error` would ignore a failure.
+  if Stderr.write(report.summary(site, plan)) is :failed(_) {
+    fail Failure { exit_code: lost_output, message: "the totals are incomplete" }
+  }
 }
 
 fn main() -> u8 {
