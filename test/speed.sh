@@ -1,0 +1,26 @@
+#!/bin/sh
+# Plans long strips of ground that repeats, as a road's does. Each takes a few seconds, but would
+# take minutes if the time grew with the square of its length.
+set -eu
+
+# CUT is an awk expression for a cell's cut in millimetres, which is negative for fill.
+# Usage: try_site NAME ROWS COLUMNS CUT
+try_site() {
+  awk -v rows="$2" -v columns="$3" '
+    # Each awk has its own rand(), and this gives the same site on all of them.
+    function within(most) { seed = (seed * 16807) % 2147483647; return seed % (2 * most + 1) - most }
+    BEGIN {
+      seed = 1
+      for (row = 0; row < rows; row++) for (column = 0; column < columns; column++) {
+        end = column == columns - 1 ? "\n" : ","
+        printf "%.3f%s", ('"$4"') / 1000, end > "existing.csv"
+        printf "0%s", end > "proposed.csv"
+      }
+    }'
+
+  timeout 60 "$PROGRAM" existing.csv proposed.csv --cell-size 1 --bank 1000 --loose 800 \
+    --compacted 1000 > moves.csv 2> totals \
+    || { echo "$1, $2 by $3: no plan within a minute"; cat totals; exit 1; }
+}
+
+try_site "a track across furrows" 3 100000 '(column % 2 ? 100 : -100) + within(10)'
