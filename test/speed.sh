@@ -23,4 +23,32 @@ try_site() {
     || { echo "$1, $2 by $3: no plan within a minute"; cat totals; exit 1; }
 }
 
+seed=1
+
+# Sets $drawn to a number from LEAST to MOST.
+# Usage: draw LEAST MOST
+draw() {
+  seed=$((seed * 16807 % 2147483647))
+  drawn=$(($1 + seed / 7 % ($2 - $1 + 1)))
+}
+
+# A strip with an odd NUMBER runs down the grid, and the others run across it. CUT can use a cell's
+# place along the strip and across it.
+# Usage: try_strip NAME NUMBER WIDTH CELLS CUT
+try_strip() {
+  if [ $(($2 % 2)) = 1 ]; then
+    try_site "$1 $2" $(($4 / $3)) "$3" "$(echo "$5" | sed 's/along/row/g; s/across/column/g')"
+  else
+    try_site "$1 $2" "$3" $(($4 / $3)) "$(echo "$5" | sed 's/along/column/g; s/across/row/g')"
+  fi
+}
+
 try_site "a track across furrows" 3 100000 '(column % 2 ? 100 : -100) + within(10)'
+
+for number in 1 2 3 4 5 6; do
+  draw 1 3; width=$drawn
+  draw 1 2; ridge=$drawn
+  draw 5 30; roughness=$drawn
+  try_strip "rippled strip" $number $width 200000 \
+    "(int(along / $ridge) % 2 ? 100 : -100) + within($roughness)"
+done
