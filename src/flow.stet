@@ -222,10 +222,25 @@ fn FlowTree.meeting_point(edit self, first: Size, second: Size) -> Size {
   root
 }
 
-// If a new edge is shorter than the way through the tree, diverts all that it can along that edge,
-// and drops an edge that this leaves empty. Returns whether it did.
+data Edge { from: Size, to: Size, length: Int }
+
+// Sends soil along a new edge for as long as that's cheaper than the way through the tree, and
+// returns whether the tree changed.
 fn FlowTree.try_shortcut(edit self, from: Size, to: Size, length: Int) -> Bool {
+  root = @parent.size
   top = @meeting_point(from, to)
+  var emptied = @divert(Edge { from, to, length }, top) else return false
+
+  // It may pay to go on, and send soil the other way along the edge that was emptied. Leaving that
+  // to the next pass would take a pass for each edge of a long haul.
+  while emptied.from != root and @divert(emptied, top) is some(next) { emptied = next }
+  true
+}
+
+// If a new edge is shorter than the way through the tree, which goes by `top`, diverts all that it
+// can along that edge. Drops an edge that this leaves empty, and returns it, turned around.
+fn FlowTree.divert(edit self, edge: Edge, top: Size) -> Edge? {
+  Edge { from, to, length } = edge
 
   // Among edges that empty together, the one that's dropped is the last on the way from `top` down
   // to `from`, over to `to` and back up. That's Cunningham's rule, which makes the search end.
@@ -247,16 +262,17 @@ fn FlowTree.try_shortcut(edit self, from: Size, to: Size, length: Int) -> Bool {
     cell = @parent[cell]
   }
 
-  if saving <= 0 { return false }
+  if saving <= 0 { return none }
   @add_flow(from, top, -amount)
   @add_flow(to, top, amount)
+  upward = Edge { from: dropped, to: @parent[dropped], length: @length[dropped] }
   if is_above_from {
     @rehang(from, to, amount, length, dropped)
+    Edge { ..upward, from: upward.to, to: upward.from }
   } else {
     @rehang(to, from, -amount, length, dropped)
+    upward
   }
-
-  true
 }
 
 fn FlowTree.add_flow(edit self, start: Size, top: Size, amount: i128) {
