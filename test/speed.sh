@@ -23,6 +23,14 @@ try_site() {
     || { echo "$1, $2 by $3: no plan within a minute"; cat totals; exit 1; }
 }
 
+# Expects the last plan to average within 3% of this many metres.
+expect_least_haul() {
+  awk -v least="$1" '
+    /^The average haul/ { is_short = least <= $(NF - 1) && $(NF - 1) <= least * 1.03 }
+    END { exit !is_short }
+  ' totals || { cat totals; exit 1; }
+}
+
 seed=1
 
 # Sets $drawn to a number from LEAST to MOST.
@@ -42,6 +50,12 @@ try_strip() {
     try_site "$1 $2" "$3" $(($4 / $3)) "$(echo "$5" | sed 's/along/column/g; s/across/row/g')"
   fi
 }
+
+try_site "a road along a hillside" 60000 10 'column < 5 ? 100 : -100'
+expect_least_haul 5
+
+try_site "a chequered strip" 36000 10 '(row + column) % 2 ? 1000 : -1000'
+expect_least_haul 1
 
 try_site "a track across furrows" 3 100000 '(column % 2 ? 100 : -100) + within(10)'
 
