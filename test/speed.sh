@@ -66,3 +66,12 @@ for number in 1 2 3 4 5 6; do
   try_strip "rippled strip" $number $width 200000 \
     "(int(along / $ridge) % 2 ? 100 : -100) + within($roughness)"
 done
+
+# These repeat a few cross-sections, whose cut on one side of the centre is their fill on the other.
+for number in 1 2 3 4 5 6 7 8; do
+  draw 4 16; width=$drawn
+  draw 1 3; period=$drawn
+  draw 1 98; section="($drawn + along % $period)"
+  try_strip "balanced strip" $number $width 300000 \
+    "($section * (across + 1) ^ 2) % 101 - ($section * ($width - across) ^ 2) % 101"
+done
