@@ -3,6 +3,7 @@
 // The flow runs along a tree. Its nodes are the cells, and its root is everywhere off the site.
 // Whatever a branch has over goes up to its parent, and whatever it lacks comes down, so any tree
 // is a plan. Swapping one edge at a time for a better one makes it a cheap plan.
+import random
 import ./grid { Shape }
 
 internal type FlowTree {
@@ -13,6 +14,10 @@ internal type FlowTree {
   // from the root.
   flow: List<i128>,
   length: List<Int>,
+  // How many nodes `meeting_point` may visit in this pass.
+  reach: Int = 64,
+  // Orders each pass. The seed is fixed, so that a site always gets the same plan.
+  rng: random.Rng,
   // Scratch space for `meeting_point`.
   last_visit: List<Int>,
   visit: Int = 0,
@@ -110,7 +115,7 @@ fn FlowTree.new(shape: Shape, take parent: List<Size>, excess: [i128]) -> FlowTr
     if parent[cell] != root { flow[parent[cell]] += flow[cell] }
   }
 
-  FlowTree { shape, parent, flow, length, last_visit: List.filled(root, 0) }
+  FlowTree { shape, parent, flow, length, rng: random.new(0), last_visit: List.filled(root, 0) }
 }
 
 // Lists the cells so that each comes before its parent.
@@ -142,21 +147,35 @@ fn FlowTree.costs_to_root(self) -> List<Int> {
   costs
 }
 
-// Tries the most promising shortcut from each cell, and returns whether any was worth taking.
+// A pass takes this many cells in a row, which keeps its reads close together.
+const run_size = 64
+
+// Tries the most promising shortcut from each cell, and returns whether another pass is needed.
 //
-// The costs go stale as the tree changes, but they only pick what to try. A pass that changes
-// nothing has seen the true ones, and so shows that no flow made of `steps` is cheaper.
+// The costs go stale as the tree changes, but they only pick what to try. A pass that finds nothing
+// to try has seen the true ones, and so shows that no flow made of `steps` is cheaper.
+//
+// On a long site, it's easy to link the rows into one chain, and then walk it for every cell. So
+// the cells are taken in shuffled runs, and long walks wait for a later pass, when few are still
+// needed.
 fn FlowTree.improve(edit self) -> Bool {
+  cells = @parent.size
   costs = @costs_to_root()
-  var is_changed = false
-  for cell in 0..@parent.size {
-    shortcut = best_shortcut(@shape, costs, cell)
-    if shortcut.cost < costs[cell] and @try_shortcut(cell, shortcut.to, shortcut.length) {
-      is_changed = true
+  var starts = List.filled_by(cells.ceil_div(run_size), run => run * run_size)
+  @rng.shuffle(edit starts)
+
+  var has_shortcut = false
+  for start in starts {
+    for cell in start..min(start + run_size, cells) {
+      shortcut = best_shortcut(@shape, costs, cell)
+      if shortcut.cost >= costs[cell] { continue }
+      has_shortcut = true
+      @try_shortcut(Edge { from: cell, to: shortcut.to, length: shortcut.length })
     }
   }
 
-  is_changed
+  if @reach <= cells { @reach *= 2 }
+  has_shortcut
 }
 
 data Shortcut { to: Size, length: Int, cost: Int }
@@ -204,14 +223,16 @@ fn FlowTree.lower_bound(self, excess: [i128]) -> F64 {
 }
 
 // The nearest node that's at or above both of these. They take turns to climb, so that a near one
-// is found quickly.
-fn FlowTree.meeting_point(edit self, first: Size, second: Size) -> Size {
+// is found quickly. It's none if it's out of reach.
+fn FlowTree.meeting_point(edit self, first: Size, second: Size) -> Size? {
   root = @parent.size
   @visit += 1
-  var climber = first, other = second
+  var climber = first, other = second, climbed = 0
   while climber != root or other != root {
     if climber != root {
       if @last_visit[climber] == @visit { return climber }
+      if climbed == @reach { return none }
+      climbed += 1
       @last_visit[climber] = @visit
       climber = @parent[climber]
     }
@@ -224,17 +245,15 @@ fn FlowTree.meeting_point(edit self, first: Size, second: Size) -> Size {
 
 data Edge { from: Size, to: Size, length: Int }
 
-// Sends soil along a new edge for as long as that's cheaper than the way through the tree, and
-// returns whether the tree changed.
-fn FlowTree.try_shortcut(edit self, from: Size, to: Size, length: Int) -> Bool {
+// Sends soil along a new edge for as long as that's cheaper than the way through the tree.
+fn FlowTree.try_shortcut(edit self, edge: Edge) {
   root = @parent.size
-  top = @meeting_point(from, to)
-  var emptied = @divert(Edge { from, to, length }, top) else return false
+  top = @meeting_point(edge.from, edge.to) else return
+  var emptied = @divert(edge, top) else return
 
   // It may pay to go on, and send soil the other way along the edge that was emptied. Leaving that
   // to the next pass would take a pass for each edge of a long haul.
   while emptied.from != root and @divert(emptied, top) is some(next) { emptied = next }
-  true
 }
 
 // If a new edge is shorter than the way through the tree, which goes by `top`, diverts all that it
