@@ -21,6 +21,10 @@ test "elevations are rounded to the millimetre" {
     == "1 row of 3: 100.333 101.234 -0.001"
 }
 
+test "half a millimetre is rounded to the even one" {
+  expect printed("1.0005,1.0015,8.3455,-2.0025") == "1 row of 4: 1.000 1.002 8.346 -2.002"
+}
+
 test "each way to write a missing elevation" {
   expect printed("0,{each("", " ", "NA", "NaN", "nan", "-9999", "-9999.000")}")
     == "1 row of 2: 0.000 ?"

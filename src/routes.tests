@@ -124,3 +124,21 @@ test "on a wide or a narrow site with scattered work, hauls are within 3% of the
 
   expect_short_hauls(cuts)
 }
+
+// With 121 cells, the deepest of these come to just under the limit on mass.
+test "cuts from a millimetre to the limit on mass are all paired off" (
+  rows: Side,
+  columns: Side,
+  seed: u32,
+) {
+  var rng = random.new(seed)
+  expect_no_haul_left(site_of(List.filled_by(rows, _ => List.filled_by(columns, _ => {
+    rng.between(-7, 7) * 10.pow(rng.between(0, 13))
+  }))))
+}
+
+test "a surplus at the limit on mass doesn't hide the hauls of a millimetre" {
+  peak = 9_000_000_000_000_000 - 2
+  expect moves_for([[1, 0, -1, 1, 0, -1, 0, 0, 0, 0, peak]])
+    == ["cell(0) to cell(2)", "cell(10) to off_site", "cell(3) to cell(5)"]
+}
