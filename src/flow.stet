@@ -147,9 +147,6 @@ fn FlowTree.costs_to_root(self) -> List<Int> {
   costs
 }
 
-// A pass takes this many cells in a row, which keeps its reads close together.
-const run_size = 64
-
 // Tries the most promising shortcut from each cell, and returns whether another pass is needed.
 //
 // The costs go stale as the tree changes, but they only pick what to try. A pass that finds nothing
@@ -161,6 +158,9 @@ const run_size = 64
 fn FlowTree.improve(edit self) -> Bool {
   cells = @parent.size
   costs = @costs_to_root()
+
+  // Otherwise row order is quicker, so a run has as many cells as a square piece of the site.
+  run_size = max(min(@shape.rows, @shape.columns).pow(2), 64)
   var starts = List.filled_by(cells.ceil_div(run_size), run => run * run_size)
   @rng.shuffle(edit starts)
 
