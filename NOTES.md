@@ -5,6 +5,13 @@
   on or off the site counts the same for every cell, and only hauls within the site are shortened.
 - **Is imported soil the same as the site's?** The spec gives one set of densities, so it's taken to be.
 - **Which units?** The spec names none. Lengths are in metres, and densities in kg/m³.
+- **Should an impossible elevation be refused?** The only number that means "missing" is -9999. Other
+  survey markers, such as -32768, -99999 and -9999.9, are planned as real pits. The alternative is a
+  range of elevations, or an option that names the marker.
+- **Should loose soil have to be the lightest?** Today swapping `--bank` and `--loose` gives a
+  plausible, wrong plan. The alternative is to refuse such densities.
+- **Is a blank line between rows spacing, or a lost row?** It's taken as spacing, so the rows below
+  it move up. The alternative is to refuse it.
 
 ## Rules that must always hold
 1. No soil appears or vanishes: what's dug plus what's brought in weighs exactly as much as what's
@@ -20,6 +27,8 @@
 ## Other rules
 - Any densities of at least 1 kg/m³ are accepted, in any order, since rock is lighter compacted than
   it was in the bank.
+- An elevation is rounded to the millimetre from about its first 15 digits, and a tie goes to the
+  even one.
 - A cell's width is refused, and not rounded, if it isn't a whole number of millimetres.
 - A site whose cut or fill is over 9 trillion tonnes is refused, since its volumes might not fit.
 - A haul may cross a skipped cell.
