@@ -34,11 +34,18 @@ each move as a mass and as bank, loose and compacted volumes.
   Rows and columns count from 1. Masses are exact. Each volume is rounded to the litre, so a column of
   them may not add up to exactly its total.
 - **Hauls** are straight lines between cells' centres. Mass times distance, over the whole site, is
-  within 3% of the least possible. On rolling or sloping ground, a grid of 300 by 300 takes about a
-  second, and 1,000 by 1,000 takes 10 to 30 seconds. If cut and fill are scattered at random from
-  cell to cell and nearly balance, those take about 5 seconds and 5 minutes.
+  within 3% of the least possible.
 - **The exit code** is 1 for a bad grid, 2 for a bad option or an unreadable file, and 3 if the
   moves or the totals couldn't all be written. It's 141 if the moves' reader leaves, as `head` does.
+
+The time depends on the ground. These are rough figures, for sites that nearly balance:
+
+| Ground | 300 by 300 | A million cells |
+|-|-|-|
+| One slope | 1 s | 10 s |
+| Rolling, or a terrace | 3 s | a minute |
+| A road along a hillside, 10 cells wide | | 5 s |
+| Scattered at random, or furrows one cell wide | 5 to 12 s | 7 minutes or more |
 
 ## The library
 
@@ -107,6 +114,8 @@ doesn't run out.
   exact solver on dense sites of up to 11 by 11, and on sparse ones up to 1,500 cells long.
   test/hauls.sh compares it with sites that are built around a known best plan, up to 1,000 by 1,000
   and 200,000 cells long.
+- **Speed.** test/speed.sh allows a minute for each of its long strips, and slow/times.sh times the
+  kinds of ground in the table above. No bound is known for every site.
 - **That the kinds of volume can't be mixed.** The compiler enforces it, and test/volumes.sh checks
   that it refuses to pass, add, compare or cast one as another. A caller can still convert on purpose,
   as with `.units` or `from_decimal`.
