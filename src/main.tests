@@ -94,6 +94,46 @@ test "bad grids are refused" with scenarios {
   })
 }
 
+// Saves the grids as the files "existing" and "proposed".
+fn with_site(existing: Str, proposed: Str, scene: fn()) {
+  scenarios.run(main, autostart: false, () => {
+    scenarios.write_file("existing", "{existing}\n")
+    scenarios.write_file("proposed", "{proposed}\n")
+    scene()
+  })
+}
+
+// The moves that take 11,9 to 10,10.
+const haul_and_import = header
+  + "haul,1,1,1,2,10.00,180000,100.000,125.000,90.000\n"
+  + "import,,,1,2,,20000,11.111,13.889,10.000\n"
+
+test "a survey's no-data marker is a missing elevation" with scenarios {
+  marker = each("-32768", "-999", "-9999.9", "-99999", "32767", "65535", "-3.4028235e38")
+  with_site("11,9,{marker}", "10,10,10", () => {
+    expect_refusal(
+      "existing proposed {options}",
+      1,
+      "the existing grid has no elevation at row 1, column 3 (--missing skip leaves such cells out)",
+    )
+    result = run_command("existing proposed {options} --missing skip")
+    expect result.exit_code == 0 and result.stdout == haul_and_import
+    expect result.stderr.contains("bring in 13.889 loose m³")
+  })
+}
+
+test "markers are skipped in either grid, and the limits themselves are ground" with scenarios {
+  (existing, proposed, skipped) = each(
+    ("11,9,-32768,-9999.9,65535,10,1.70141e38", "10,10,10,10,10,-3.4028235e38,10", 5),
+    ("9000.0004,-900,9000.001,-900", "8999,-899,9000,-900.001", 2),
+  )
+  with_site(existing, proposed, () => {
+    result = run_command("existing proposed {options} --missing skip")
+    expect result.exit_code == 0 and result.stdout == haul_and_import
+    expect result.stderr.contains("Left out {skipped} cells")
+  })
+}
+
 test "a bad or absent option is refused, and named" with scenarios {
   (name, arguments) = each(
     ("--cell-size", "--cell-size 0 --bank 1800 --loose 1440 --compacted 2000"),
