@@ -117,6 +117,13 @@ const byte_order_mark = "\u{feff}"
 
 // Reads a line of elevations for each row, with no header, and rounds them to the millimetre.
 pub fn Grid.from_csv(text: Str) -> Grid fails GridError | csv.ParseError {
+  // However it's written, no number outside these limits is taken for ground.
+  claim if succeeds {
+    every elevation in result.elevations {
+      if elevation is some(metres) { -900 <= metres <= 9000 }
+    }
+  }
+
   var reader = csv.reader_with_blank_lines(text.trim_prefix(byte_order_mark), ',')
   var rows = List<List<Metres?>>()
   while reader.next() {

@@ -30,6 +30,34 @@ test "each way to write a missing elevation" {
     == "1 row of 2: 0.000 ?"
 }
 
+type Digits = Int where 0 <= it <= 9_999_999_999
+type Exponent = Int where -4 <= it <= 400
+
+// `tenths` is the text's value in tenths of a millimetre. A tie rounds onto a limit, which is even.
+fn expect_ground_only_within_limits(text: Str, tenths: F64) {
+  elevation = Grid.from_csv(text).elevations[0]
+  expect (elevation is not none) == (-9_000_005.0 <= tenths <= 90_000_005.0)
+  if elevation is some(metres) { expect (F64(metres.units * 10) - tenths).abs() <= 5.0 }
+}
+
+test "a number of any size is ground if it's within the limits, and otherwise missing" (
+  digits: Digits,
+  exponent: Exponent,
+) {
+  signed = each(1, -1) * digits
+  for power in [-4, -3, 0, exponent] {
+    tenths = if digits == 0 { 0.0 } else { F64(signed) * 10.0.powi(power + 4) }
+    expect_ground_only_within_limits("{signed}e{power}", tenths)
+  }
+}
+
+type TenthsOfMillimetres = Decimal(4)
+
+test "a number is rounded before it's compared with the limits" {
+  tenths = each(-9_000_000, 90_000_000) + each(-20..=20)
+  expect_ground_only_within_limits("{TenthsOfMillimetres.units(tenths)}", F64(tenths))
+}
+
 test "a blank line in a single column is a missing elevation" {
   expect printed("\n1\n\n2\n") == "4 rows of 1: ? 1.000 ? 2.000"
 }
