@@ -5,9 +5,6 @@
   on or off the site counts the same for every cell, and only hauls within the site are shortened.
 - **Is imported soil the same as the site's?** The spec gives one set of densities, so it's taken to be.
 - **Which units?** The spec names none. Lengths are in metres, and densities in kg/m³.
-- **Should an impossible elevation be refused?** The only number that means "missing" is -9999. Other
-  survey markers, such as -32768, -99999 and -9999.9, are planned as real pits. The alternative is a
-  range of elevations, or an option that names the marker.
 - **Should loose soil have to be the lightest?** Today swapping `--bank` and `--loose` gives a
   plausible, wrong plan. The alternative is to refuse such densities.
 - **Is a blank line between rows spacing, or a lost row?** It's taken as spacing, so the rows below
@@ -23,12 +20,15 @@
    another.
 5. A missing elevation is never guessed, and its cell is never left out unless I ask.
 6. Soil isn't hauled much further than it has to be.
+7. A number below -900 m or above 9000 m in a CSV grid never moves any soil.
 
 ## Other rules
 - Any densities of at least 1 kg/m³ are accepted, in any order, since rock is lighter compacted than
   it was in the bank.
 - An elevation is rounded to the millimetre from about its first 15 digits, and a tie goes to the
   even one.
+- A number outside the limits is a missing elevation however large it is, even `1e999`. `inf` isn't
+  a number, and is refused.
 - A cell's width is refused, and not rounded, if it isn't a whole number of millimetres.
 - A site whose cut or fill is over 9 trillion tonnes is refused, since its volumes might not fit.
 - A haul may cross a skipped cell.

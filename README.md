@@ -28,8 +28,10 @@ each move as a mass and as bank, loose and compacted volumes.
 
 - **Grids** are CSV files of the same shape, with no header. Each number is the elevation of a whole
   square cell, in metres, and is rounded to the millimetre. Densities are whole kg/m³.
-- **A missing elevation** is a blank, `NA`, `NaN` or `-9999`, and is refused. With `--missing skip`,
-  its cell is left as it is, and the totals say how many were.
+- **A missing elevation** is a blank, `NA`, `NaN`, or a number that's below -900 m or above 9000 m
+  once it's rounded. That covers no-data markers such as -9999 and 32767, but a marker within those
+  limits, such as 0 or -99, is read as ground. A grid with a missing elevation is refused. With
+  `--missing skip`, its cell is left as it is, and the totals say how many were.
 - **Moves** go to standard output and totals to standard error, so `> moves.csv` saves just the moves.
   Rows and columns count from 1. Masses are exact. Each volume is rounded to the litre, so a column of
   them may not add up to exactly its total.
@@ -66,8 +68,8 @@ fn main() {
 ```
 
 `Bank`, `Loose` and `Compacted` are separate types, so `plan.imported.bank > truck` doesn't compile.
-`Grid.of_rows` takes elevations that you already hold, and `site.shape.position(cell)` gives a cell's
-row and column.
+`Grid.of_rows` takes elevations that you already hold, and doesn't apply the limits of a CSV grid.
+`site.shape.position(cell)` gives a cell's row and column.
 
 ## What's proved
 
@@ -75,6 +77,8 @@ Grids and sites:
 
 - `Grid.of_rows` accepts every rectangle that has a cell, and nothing else. It keeps each elevation
   in its own row and column, and a cell's number gives back that row and column.
+- A grid that's read from CSV holds no elevation below -900 m or above 9000 m. That such a number
+  becomes a missing elevation, and that the others are kept, is only tested.
 - `Site.new` refuses a site if the grids differ in shape, if an elevation is missing and you didn't
   ask to skip such cells, or if the cut or the fill is over the limit on mass. It accepts every other
   site, never panics, and gives a reason that's true.
@@ -103,7 +107,7 @@ The command:
 - Its run fails if writing the moves or the totals does. The exit code for that is only tested.
 
 The other proofs start at rows of elevations, and stop at the values that the library returns. None
-covers reading CSV, the search for short hauls or what the command prints. They assume that memory
+covers the rest of reading CSV, the search for short hauls or what the command prints. They assume that memory
 doesn't run out.
 
 ## What's only tested

@@ -113,26 +113,33 @@ pub fn Grid.of_rows(rows: [List<Metres?>]) -> Grid fails GridError {
   Grid { shape: Shape { rows: rows.size, columns }, elevations }
 }
 
+spec fn is_all_ground(elevations: [Metres?]) -> Bool {
+  every elevation in elevations {
+    if elevation is some(metres) { -900 <= metres <= 9000 }
+  }
+}
+
 const byte_order_mark = "\u{feff}"
 
-// Reads a line of elevations for each row, with no header, and rounds them to the millimetre.
+// Reads a line of elevations for each row, with no header, and rounds them to the millimetre. One
+// that's then below -900 m or above 9000 m is missing.
 pub fn Grid.from_csv(text: Str) -> Grid fails GridError | csv.ParseError {
-  // However it's written, no number outside these limits is taken for ground.
-  claim if succeeds {
-    every elevation in result.elevations {
-      if elevation is some(metres) { -900 <= metres <= 9000 }
-    }
-  }
+  // However it's written, no number outside the limits is taken for ground.
+  claim if succeeds { is_all_ground(result.elevations) }
 
   var reader = csv.reader_with_blank_lines(text.trim_prefix(byte_order_mark), ',')
   var rows = List<List<Metres?>>()
   while reader.next() {
+    invariant every earlier in rows { is_all_ground(earlier) }
+
     // In a grid with one column, a blank line is a missing elevation. In any other, it's spacing.
     is_blank = reader.row.size == 1 and reader.row[0].is_blank()
     if is_blank and rows.first() is some(first) and first.size > 1 { continue }
 
     var row = List<Metres?>()
     for at, cell in reader.row {
+      invariant is_all_ground(row)
+
       row.push(read_elevation(cell.trim(), Position { row: rows.size + 1, column: at + 1 }))
     }
 
@@ -142,13 +149,21 @@ pub fn Grid.from_csv(text: Str) -> Grid fails GridError | csv.ParseError {
   Grid.of_rows(rows)
 }
 
-// Survey software writes this where it has no data. Read as a height, it would be a 10 km pit.
-const no_data: Metres = -9999
+// Where it has no data, survey software writes a number that no ground could have. No list of those
+// markers is complete, so any number outside these limits is taken for one.
+type Ground = Metres where -900 <= it <= 9000
 
-fn read_elevation(text: Str, position: Position) -> Metres? fails GridError {
+fn read_elevation(text: Str, position: Position) -> Ground? fails GridError {
   if text.lower_ascii() is "" | "na" | "nan" { return none }
-  elevation = Metres.read(text) else read_rounded(text) else fail :not_an_elevation(position)
-  if elevation == no_data { none } else { elevation }
-}
+  if Metres.read(text) is some(exact) { return Ground.of(exact) }
 
-fn read_rounded(text: Str) -> Metres? { Metres.from_float(try text.to_float(), :half_even) }
+  // A number that's too large for a float, or for Metres, is outside the limits too.
+  number = text.parse_float() catch e {
+    match e {
+      :too_large => return none
+      :malformed => fail :not_an_elevation(position)
+    }
+  }
+
+  Ground.of(try Metres.from_float(number, :half_even))
+}

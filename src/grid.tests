@@ -26,8 +26,8 @@ test "half a millimetre is rounded to the even one" {
 }
 
 test "each way to write a missing elevation" {
-  expect printed("0,{each("", " ", "NA", "NaN", "nan", "-9999", "-9999.000")}")
-    == "1 row of 2: 0.000 ?"
+  missing = each("", " ", "NA", "NaN", "nan", "-9999", "-9999.000", "1e30", "-1e999")
+  expect printed("0,{missing}") == "1 row of 2: 0.000 ?"
 }
 
 type Digits = Int where 0 <= it <= 9_999_999_999
@@ -68,7 +68,7 @@ test "what isn't a grid is refused" {
   expect printed("1,2\n3\n") fails GridError.ragged(2, 1, 2)
   expect printed("\n1,2\n") fails GridError.ragged(2, 2, 1)
   expect printed("1,\"2") fails csv.ParseError { line: 1, .. }
-  expect printed("1,2\n{each("x", "inf", "1e30", "3 m")},4") fails GridError.not_an_elevation(
+  expect printed("1,2\n{each("x", "inf", "1e30m", "3 m")},4") fails GridError.not_an_elevation(
     Position { row: 2, column: 1 }
   )
 }
@@ -84,7 +84,7 @@ test "each elevation in a CSV file is read into its own row and column" (
   var rng = random.new(seed), text = "", written = List<(Position, Metres?)>()
   for row in 1..=rows {
     for column in 1..=columns {
-      metres = Metres.units(rng.between(-9_000_000, 9_000_000))
+      metres = Metres.units(rng.between(-900_000, 9_000_000))
       spellings: List<(Text, Metres?)> = [
         ("{metres}", metres),
         (" {metres} ", metres),

@@ -19,7 +19,7 @@ fn with_grids(scene: fn()) {
       ("typo", "10,1O\n"),
       ("empty", ""),
       ("ragged", "10,10\n10\n"),
-      ("peak", "1e12,10\n10,10\n"),
+      ("peak", "9000,10\n10,10\n"),
       ("quote", "10,\"10\n"),
     ],
     scene,
@@ -86,7 +86,7 @@ test "bad grids are refused" with scenarios {
     expect_refusal("empty flat {options}", 1, "empty: the grid has no cells")
     expect_refusal("flat ragged {options}", 1, "ragged: row 2 has 1 cell, but row 1 has 2")
     expect_refusal(
-      "peak flat {options}",
+      "peak flat --cell-size 1000000 --bank 1800 --loose 1440 --compacted 2000",
       1,
       "the cut or the fill is over 9 trillion tonnes, which is too much to count",
     )

@@ -1,11 +1,11 @@
-import ./grid { Grid, Position, Shape }
+import ./grid { Grid, Metres, Position, Shape }
 import ./soil { Soil }
 
 const clay = Soil { bank: 1800, loose: 1440, compacted: 2000 }
 const kilogram: i128 = 1_000_000_000
 
-fn site(existing: Str, proposed: Str, missing: Missing = :refuse, cell_size: CellSize = 2) -> Site {
-  Site.new(Grid.from_csv(existing), Grid.from_csv(proposed), cell_size, clay, missing)
+fn site(existing: Str, proposed: Str, missing: Missing = :refuse) -> Site {
+  Site.new(Grid.from_csv(existing), Grid.from_csv(proposed), 2, clay, missing)
 }
 
 test "cut is weighed as bank soil, and fill as compacted" {
@@ -41,11 +41,17 @@ test "a skipped cell is counted, and neither cut nor filled" {
   expect compared.skipped_cells == 3
 }
 
+// Unlike those in CSV, these elevations have no limits.
+fn strip(existing: List<Metres?>, proposed: List<Metres?>, cell_size: CellSize = 1) -> Site {
+  Site.new(Grid.of_rows([existing]), Grid.of_rows([proposed]), cell_size, clay)
+}
+
 // The claims share `max_micrograms` with the code, so this is what holds it at 9 trillion tonnes.
 test "more soil than can be counted is refused" {
-  expect site("5000000000000", "0", cell_size: 1).cut == [max_micrograms]
-  expect site("5000000000000,0.001", "0,0", cell_size: 1) fails SiteError.too_much_soil
-  expect site("0", "4500000000000", cell_size: 1).fill == [max_micrograms]
-  expect site("0,0", "4500000000000,0.001", cell_size: 1) fails SiteError.too_much_soil
-  expect site("-9e15", "9e15", cell_size: 9_000_000_000_000_000) fails SiteError.too_much_soil
+  expect strip([5_000_000_000_000], [0]).cut == [max_micrograms]
+  expect strip([5_000_000_000_000, 0.001], [0, 0]) fails SiteError.too_much_soil
+  expect strip([0], [4_500_000_000_000]).fill == [max_micrograms]
+  expect strip([0, 0], [4_500_000_000_000, 0.001]) fails SiteError.too_much_soil
+  vast: CellSize = 9_000_000_000_000_000
+  expect strip([-vast], [vast], cell_size: vast) fails SiteError.too_much_soil
 }
