@@ -134,6 +134,25 @@ test "markers are skipped in either grid, and the limits themselves are ground" 
   })
 }
 
+test "a site whose cells would all be skipped is refused" with scenarios {
+  (existing, proposed) = each(("NA,NA", "10,10"), ("NA,10", "10,-99999"))
+  with_site(existing, proposed, () => {
+    expect_refusal(
+      "existing proposed {options} --missing skip",
+      1,
+      "every cell has a missing elevation",
+    )
+  })
+}
+
+test "one known cell is enough for a plan" with scenarios {
+  with_site("NA,11", "10,10", () => {
+    result = run_command("existing proposed {options} --missing skip")
+    expect result.exit_code == 0 and result.stderr.contains("Left out 1 cell")
+    expect result.stdout == header + "export,1,2,,,,180000,100.000,125.000,90.000\n"
+  })
+}
+
 test "a bad or absent option is refused, and named" with scenarios {
   (name, arguments) = each(
     ("--cell-size", "--cell-size 0 --bank 1800 --loose 1440 --compacted 2000"),
