@@ -23,6 +23,9 @@ pub type Site {
   claim every cell in 0..@cut.size { @cut[cell] == 0 or @fill[cell] == 0 }
   claim @cut.sum() <= max_micrograms and @fill.sum() <= max_micrograms
 
+  // Some cell's elevations are known, so no plan or verdict rests on no data at all.
+  claim @skipped_cells < @cut.size
+
 pub type SiteError =
   | different_shapes(existing: Shape, proposed: Shape)
   | missing_elevation(Surface, Position)
