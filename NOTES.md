@@ -18,7 +18,8 @@
 3. Shortage or surplus is decided by mass, and I never pay to bring soil in while I haul soil away.
 4. A move's bank, loose and compacted volumes are the same soil, and one kind is never taken for
    another.
-5. A missing elevation is never guessed, and its cell is never left out unless I ask.
+5. A missing elevation is never guessed, and its cell is never left out unless I ask. I never get a
+   plan for a site whose cells were all left out.
 6. Soil isn't hauled much further than it has to be.
 7. A number below -900 m or above 9000 m in a CSV grid never moves any soil.
 

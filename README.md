@@ -31,7 +31,8 @@ each move as a mass and as bank, loose and compacted volumes.
 - **A missing elevation** is a blank, `NA`, `NaN`, or a number that's below -900 m or above 9000 m
   once it's rounded. That covers no-data markers such as -9999 and 32767, but a marker within those
   limits, such as 0 or -99, is read as ground. A grid with a missing elevation is refused. With
-  `--missing skip`, its cell is left as it is, and the totals say how many were.
+  `--missing skip`, its cell is left as it is, and the totals say how many were. A site is still
+  refused if every cell would be skipped.
 - **Moves** go to standard output and totals to standard error, so `> moves.csv` saves just the moves.
   Rows and columns count from 1. Masses are exact. Each volume is rounded to the litre, so a column of
   them may not add up to exactly its total.
@@ -80,8 +81,8 @@ Grids and sites:
 - A grid that's read from CSV holds no elevation below -900 m or above 9000 m. That such a number
   becomes a missing elevation, and that the others are kept, is only tested.
 - `Site.new` refuses a site if the grids differ in shape, if an elevation is missing and you didn't
-  ask to skip such cells, or if the cut or the fill is over the limit on mass. It accepts every other
-  site, never panics, and gives a reason that's true.
+  ask to skip such cells, if every cell has a missing elevation, or if the cut or the fill is over
+  the limit on mass. It accepts every other site, never panics, and gives a reason that's true.
 - Each cell's cut weighs what lies above its proposed elevation at bank density, and its fill weighs
   what's lacking at compacted density. No cell has both.
 - A skipped cell is neither cut nor filled, and is counted once.

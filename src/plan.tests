@@ -71,7 +71,11 @@ test "carrying out the moves brings every cell to its proposed elevation" (
   existing = cells.map(cell => cell.0)
   proposed = cells.map(cell => cell.1)
   soil = Soil { bank, loose: 1000, compacted }
-  site = Site.new(grid_of(existing, columns), grid_of(proposed, columns), Metres(side), soil, :skip)
+  (before, after) = (grid_of(existing, columns), grid_of(proposed, columns))
+  site = Site.new(before, after, Metres(side), soil, :skip) catch :every_cell_missing {
+    expect cells.is_empty()
+    return
+  }
 
   var dug = List.filled(cells.size, i128(0)), placed = List.filled(cells.size, i128(0))
   for move in Plan.new(site).moves {
@@ -93,7 +97,12 @@ test "the average haul is between the shortest and the longest" (
   heights: List<Height>,
   columns: Width,
 ) {
-  site = Site.new(grid_of(heights, columns), grid_of(heights.map(_ => 0), columns), 10, clay, :skip)
+  level = grid_of(heights.map(_ => 0), columns)
+  site = Site.new(grid_of(heights, columns), level, 10, clay, :skip) catch :every_cell_missing {
+    expect heights.is_empty()
+    return
+  }
+
   plan = Plan.new(site)
   distances = plan.moves.filter_map(move => move.distance(site))
   average = plan.average_haul(site) else {

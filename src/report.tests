@@ -2,7 +2,7 @@
 // was given. Nothing here calls the library, so the two can't share a mistake.
 import csv
 import random
-import server/scenarios { run_command }
+import server/scenarios { CommandResult, run_command }
 import ./main
 
 type Side = Int where 1 <= it <= 5
@@ -38,6 +38,12 @@ fn Job.csv_of(self, elevations: [Int?]) -> Text {
 fn Job.weigh(self, top: Int?, bottom: Int?, density: Density) -> Int {
   (some(high), some(low)) = (top, bottom) else return 0
   max(high - low, 0) * @width * @width * density
+}
+
+fn Job.skipped_cells(self) -> Int {
+  List
+    .filled_by(@existing.size, cell => @existing[cell] is none or @proposed[cell] is none)
+    .count(is_gap => is_gap)
 }
 
 fn number(text: Str) -> F64 { text.to_float() else panic("{text} isn't a number") }
@@ -114,9 +120,7 @@ fn Job.expect_report(self, moves: Str, totals: Str) {
     line_count += 1
   }
 
-  skipped = List
-    .filled_by(cells, cell => @existing[cell] is none or @proposed[cell] is none)
-    .count(is_gap => is_gap)
+  skipped = @skipped_cells()
   if skipped > 0 {
     expect whole_number(words_after(lines[line_count], "Left out")[0]) == skipped
     line_count += 1
@@ -161,7 +165,12 @@ test "the printed moves bring the site to grade, and every printed number agrees
     soil = "--bank {bank} --loose {loose} --compacted {compacted}"
     result =
       run_command("existing proposed --cell-size {Thousandths.units(width)} {soil} --missing skip")
-    expect result.exit_code == 0
-    job.expect_report(result.stdout, result.stderr)
+    if job.skipped_cells() == rows * columns {
+      expect result
+        == CommandResult { exit_code: 1, stderr: "cutfill: every cell has a missing elevation\n" }
+    } else {
+      expect result.exit_code == 0
+      job.expect_report(result.stdout, result.stderr)
+    }
   })
 }

@@ -29,6 +29,7 @@ pub type Site {
 pub type SiteError =
   | different_shapes(existing: Shape, proposed: Shape)
   | missing_elevation(Surface, Position)
+  | every_cell_missing
   | too_much_soil
 
 pub SiteError is Shown {
@@ -37,6 +38,7 @@ pub SiteError is Shown {
       :different_shapes(existing, proposed) =>
         "the existing grid has {existing}, but the proposed grid has {proposed}"
       :missing_elevation(surface, position) => "the {surface} grid has no elevation at {position}"
+      :every_cell_missing => "every cell has a missing elevation"
       :too_much_soil => "the cut or the fill is over 9 trillion tonnes, which is too much to count"
     }
   }
@@ -64,6 +66,13 @@ spec fn is_gap(grid: Grid, position: Position) -> Bool {
     and grid.elevations[grid.shape.cell_at(position)] is none
 }
 
+// The number of cells that lack an elevation in either grid.
+spec fn gap_count(before: [Metres?], after: [Metres?]) -> Int {
+  require before.size == after.size
+
+  range_list(0, before.size).count(cell => before[cell] is none or after[cell] is none)
+}
+
 // Each cell is a square, `cell_size` wide, whose ground is level at the grid's elevation.
 pub fn Site.new(
   existing: Grid,
@@ -75,10 +84,11 @@ pub fn Site.new(
   spec before = existing.elevations
   spec after = proposed.elevations
 
-  // A site is refused for these three reasons, and for no other.
+  // A site is refused for these four reasons, and for no other.
   claim fails
     == (existing.shape != proposed.shape
       or (missing is :refuse and (before.has(none) or after.has(none)))
+      or gap_count(before, after) == before.size
       or layers(before, after, cell_size, soil.bank) > max_micrograms
       or layers(after, before, cell_size, soil.compacted) > max_micrograms)
   claim never panics
@@ -91,6 +101,10 @@ pub fn Site.new(
 
   claim if fails :missing_elevation(surface, position) {
     missing is :refuse and is_gap(if surface is :existing { existing } else { proposed }, position)
+  }
+
+  claim if fails :every_cell_missing {
+    existing.shape == proposed.shape and gap_count(before, after) == before.size
   }
 
   claim if fails :too_much_soil {
@@ -120,10 +134,7 @@ pub fn Site.new(
   }
 
   // Those that are left out are counted, once each.
-  claim if succeeds {
-    result.skipped_cells
-      == range_list(0, before.size).count(cell => before[cell] is none or after[cell] is none)
-  }
+  claim if succeeds { result.skipped_cells == gap_count(before, after) }
 
   shape = existing.shape
   if shape != proposed.shape { fail :different_shapes(shape, proposed.shape) }
@@ -136,6 +147,8 @@ pub fn Site.new(
   for cell, elevation in existing.elevations {
     if elevation is none or proposed.elevations[cell] is none { skipped_cells += 1 }
   }
+
+  if skipped_cells == existing.elevations.size { fail :every_cell_missing }
 
   Site {
     shape,

@@ -41,6 +41,11 @@ test "a skipped cell is counted, and neither cut nor filled" {
   expect compared.skipped_cells == 3
 }
 
+test "a site needs one cell that has both elevations" {
+  expect site("NA,5,NA", "5,NA,NA", :skip) fails SiteError.every_cell_missing
+  expect site("NA,5,5", "5,NA,5", :skip).skipped_cells == 2
+}
+
 // Unlike those in CSV, these elevations have no limits.
 fn strip(existing: List<Metres?>, proposed: List<Metres?>, cell_size: CellSize = 1) -> Site {
   Site.new(Grid.of_rows([existing]), Grid.of_rows([proposed]), cell_size, clay)
