@@ -168,6 +168,31 @@ test "a bad or absent option is refused, and named" with scenarios {
   })
 }
 
+test "soil that's heavier in the truck than in the ground is refused" with scenarios {
+  (densities, exceeded) = each(
+    ("--bank 1440 --loose 1800 --compacted 2000", "--bank"),
+    ("--bank 1800 --loose 2000 --compacted 1440", "--bank"),
+    ("--bank 2600 --loose 2001 --compacted 2000", "--compacted"),
+  )
+  with_site("11,9", "10,10", () => {
+    result = run_command("existing proposed --cell-size 10 {densities}")
+    expect result.exit_code == 2 and result.stdout == ""
+    expect result.stderr.lines()[0] == "cutfill: --loose is greater than {exceeded}"
+  })
+}
+
+test "loose soil may be as heavy as compacted, which may be lighter than bank" with scenarios {
+  with_site("11,9", "10,10", () => {
+    result =
+      run_command("existing proposed --cell-size 10 --bank 2600 --loose 2000 --compacted 2000")
+    expect result.exit_code == 0 and result.stderr.contains("surplus")
+    expect result.stdout
+      == header
+        + "haul,1,1,1,2,10.00,200000,76.923,100.000,100.000\n"
+        + "export,1,1,,,,60000,23.077,30.000,30.000\n"
+  })
+}
+
 test "a reader that goes away ends the tool with 141" with scenarios {
   with_grids(() => {
     process = start_command("slope flat {options}")
