@@ -26,6 +26,9 @@ pub type Site {
   // Some cell's elevations are known, so no plan or verdict rests on no data at all.
   claim @skipped_cells < @cut.size
 
+  // A plan needs a Site, so there's none for soil that's heavier in the truck than in the ground.
+  claim @soil.loose <= @soil.bank and @soil.loose <= @soil.compacted
+
 pub type SiteError =
   | different_shapes(existing: Shape, proposed: Shape)
   | missing_elevation(Surface, Position)
