@@ -5,8 +5,6 @@
   on or off the site counts the same for every cell, and only hauls within the site are shortened.
 - **Is imported soil the same as the site's?** The spec gives one set of densities, so it's taken to be.
 - **Which units?** The spec names none. Lengths are in metres, and densities in kg/m³.
-- **Should loose soil have to be the lightest?** Today swapping `--bank` and `--loose` gives a
-  plausible, wrong plan. The alternative is to refuse such densities.
 - **Is a blank line between rows spacing, or a lost row?** It's taken as spacing, so the rows below
   it move up. The alternative is to refuse it.
 
@@ -22,10 +20,11 @@
    plan for a site whose cells were all left out.
 6. Soil isn't hauled much further than it has to be.
 7. A number below -900 m or above 9000 m in a CSV grid never moves any soil.
+8. I never get a plan for soil that's heavier loose than in the bank or compacted.
 
 ## Other rules
-- Any densities of at least 1 kg/m³ are accepted, in any order, since rock is lighter compacted than
-  it was in the bank.
+- A density is at least 1 kg/m³, and has no upper limit. Densities may be equal.
+- If `--loose` is greater than both of the other densities, the message names `--bank`.
 - An elevation is rounded to the millimetre from about its first 15 digits, and a tie goes to the
   even one.
 - A number outside the limits is a missing elevation however large it is, even `1e999`. `inf` isn't

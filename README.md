@@ -27,7 +27,10 @@ each move as a mass and as bank, loose and compacted volumes.
     The average haul within the site is 20.69 m.
 
 - **Grids** are CSV files of the same shape, with no header. Each number is the elevation of a whole
-  square cell, in metres, and is rounded to the millimetre. Densities are whole kg/m³.
+  square cell, in metres, and is rounded to the millimetre.
+- **Densities** are whole kg/m³. Soil is never heavier in the truck than in the ground, so `--loose`
+  is refused if it's greater than `--bank` or `--compacted`. Compacted may be lighter than bank, as
+  it is for rock, so swapping those two can't be caught.
 - **A missing elevation** is a blank, `NA`, `NaN`, or a number that's below -900 m or above 9000 m
   once it's rounded. That covers no-data markers such as -9999 and 32767, but a marker within those
   limits, such as 0 or -99, is read as ground. A grid with a missing elevation is refused. With
@@ -80,9 +83,10 @@ Grids and sites:
   in its own row and column, and a cell's number gives back that row and column.
 - A grid that's read from CSV holds no elevation below -900 m or above 9000 m. That such a number
   becomes a missing elevation, and that the others are kept, is only tested.
-- `Site.new` refuses a site if the grids differ in shape, if an elevation is missing and you didn't
-  ask to skip such cells, if every cell has a missing elevation, or if the cut or the fill is over
-  the limit on mass. It accepts every other site, never panics, and gives a reason that's true.
+- `Site.new` refuses a site if its soil is heavier loose than in the bank or compacted, if the grids
+  differ in shape, if an elevation is missing and you didn't ask to skip such cells, if every cell
+  has a missing elevation, or if the cut or the fill is over the limit on mass. It accepts every
+  other site, never panics, and gives a reason that's true.
 - Each cell's cut weighs what lies above its proposed elevation at bank density, and its fill weighs
   what's lacking at compacted density. No cell has both.
 - A skipped cell is neither cut nor filled, and is counted once.

@@ -16,6 +16,8 @@ data Options {
   compacted: Density,          // its density once it's placed
   missing: Missing = :refuse,  // what to do with a cell that lacks an elevation
 }
+  where loose <= bank, "--loose is greater than --bank",
+    loose <= compacted, "--loose is greater than --compacted"
 
 Options is cli.Cli {
   existing as "EXISTING",

@@ -175,9 +175,19 @@ test "soil that's heavier in the truck than in the ground is refused" with scena
     ("--bank 2600 --loose 2001 --compacted 2000", "--compacted"),
   )
   with_site("11,9", "10,10", () => {
-    result = run_command("existing proposed --cell-size 10 {densities}")
-    expect result.exit_code == 2 and result.stdout == ""
-    expect result.stderr.lines()[0] == "cutfill: --loose is greater than {exceeded}"
+    expect_refusal(
+      "existing proposed --cell-size 10 {densities}",
+      2,
+      "--loose is greater than {exceeded} (see --help)",
+    )
+  })
+}
+
+test "all three densities may be equal" with scenarios {
+  with_site("11,9", "10,10", () => {
+    result =
+      run_command("existing proposed --cell-size 10 --bank 1800 --loose 1800 --compacted 1800")
+    expect result.exit_code == 0 and result.stderr.contains("The site balances.")
   })
 }
 

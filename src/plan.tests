@@ -70,7 +70,7 @@ test "carrying out the moves brings every cell to its proposed elevation" (
 ) {
   existing = cells.map(cell => cell.0)
   proposed = cells.map(cell => cell.1)
-  soil = Soil { bank, loose: 1000, compacted }
+  soil = Soil { bank, loose: min(bank, compacted), compacted }
   (before, after) = (grid_of(existing, columns), grid_of(proposed, columns))
   site = Site.new(before, after, Metres(side), soil, :skip) catch :every_cell_missing {
     expect cells.is_empty()

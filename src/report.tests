@@ -139,12 +139,12 @@ test "the printed moves bring the site to grade, and every printed number agrees
   columns: Side,
   width: Width,
   bank: Density,
-  loose: Density,
   compacted: Density,
   depth: Depth,
   seed: u32,
 ) with scenarios {
   var rng = random.new(seed)
+  loose = rng.between(1, min(bank, compacted))
   elevations = List<Int?>.filled_by(2 * rows * columns, _ => {
     if rng.chance(0.05) { none } else { rng.between(-depth, depth) }
   })

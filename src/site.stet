@@ -30,6 +30,7 @@ pub type Site {
   claim @soil.loose <= @soil.bank and @soil.loose <= @soil.compacted
 
 pub type SiteError =
+  | loose_too_heavy
   | different_shapes(existing: Shape, proposed: Shape)
   | missing_elevation(Surface, Position)
   | every_cell_missing
@@ -38,6 +39,7 @@ pub type SiteError =
 pub SiteError is Shown {
   fn text(self) -> Text {
     match self {
+      :loose_too_heavy => "the loose density is greater than the bank or the compacted density"
       :different_shapes(existing, proposed) =>
         "the existing grid has {existing}, but the proposed grid has {proposed}"
       :missing_elevation(surface, position) => "the {surface} grid has no elevation at {position}"
@@ -87,9 +89,10 @@ pub fn Site.new(
   spec before = existing.elevations
   spec after = proposed.elevations
 
-  // A site is refused for these four reasons, and for no other.
+  // A site is refused for these five reasons, and for no other.
   claim fails
-    == (existing.shape != proposed.shape
+    == (soil.loose > min(soil.bank, soil.compacted)
+      or existing.shape != proposed.shape
       or (missing is :refuse and (before.has(none) or after.has(none)))
       or gap_count(before, after) == before.size
       or layers(before, after, cell_size, soil.bank) > max_micrograms
@@ -98,6 +101,8 @@ pub fn Site.new(
   claim terminates
 
   // The reason that's given is true.
+  claim if fails :loose_too_heavy { soil.loose > min(soil.bank, soil.compacted) }
+
   claim if fails :different_shapes(first, second) {
     first == existing.shape and second == proposed.shape and first != second
   }
@@ -138,6 +143,8 @@ pub fn Site.new(
 
   // Those that are left out are counted, once each.
   claim if succeeds { result.skipped_cells == gap_count(before, after) }
+
+  if soil.loose > soil.bank or soil.loose > soil.compacted { fail :loose_too_heavy }
 
   shape = existing.shape
   if shape != proposed.shape { fail :different_shapes(shape, proposed.shape) }

@@ -46,6 +46,16 @@ test "a site needs one cell that has both elevations" {
   expect site("NA,5,5", "5,NA,5", :skip).skipped_cells == 2
 }
 
+test "a soil is refused just when it's heavier loose than in the bank or compacted" {
+  level = Grid.from_csv("0")
+  soil = Soil { bank: each(1799, 1800, 1801), loose: 1800, compacted: each(1799, 1800, 1801) }
+  if soil.bank == 1799 or soil.compacted == 1799 {
+    expect Site.new(level, level, 1, soil) fails SiteError.loose_too_heavy
+  } else {
+    expect Site.new(level, level, 1, soil).soil == soil
+  }
+}
+
 // Unlike those in CSV, these elevations have no limits.
 fn strip(existing: List<Metres?>, proposed: List<Metres?>, cell_size: CellSize = 1) -> Site {
   Site.new(Grid.of_rows([existing]), Grid.of_rows([proposed]), cell_size, clay)

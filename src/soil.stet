@@ -29,7 +29,8 @@ pub Mass is Shown {
   }
 }
 
-// The soil's density in each of its states.
+// The soil's density in each of its states. `Site.new` refuses one that's heavier loose than in
+// either of the others.
 pub data Soil { bank: Density, loose: Density, compacted: Density }
 
 // One lot of soil, measured in every way. The mass is exact, and the volumes are rounded.
