@@ -10,3 +10,13 @@ test "a caller plans a site from elevations that it already holds" {
   expect grading.moves[0].to is :cell(cell)
     and yard.shape.position(cell) == Position { row: 1, column: 2 }
 }
+
+test "a caller that holds two sites gets the distances of the one that was planned" {
+  clay = Soil { bank: 1800, loose: 1440, compacted: 2000 }
+  strip = Site.new(Grid.from_csv("11,10,9"), Grid.from_csv("10,10,10"), cell_size: 10, soil: clay)
+  square = Site.new(Grid.from_csv("11,9\n10,10"), Grid.from_csv("10,10\n10,10"), 5, clay)
+  (long, short) = (Plan.new(strip), Plan.new(square))
+
+  expect long.average_haul(square) == 20.0 and long.moves[0].distance(square) == 20.0
+  expect short.average_haul(strip) == 5.0 and short.moves[0].distance(strip) == 5.0
+}
