@@ -7,16 +7,19 @@ pub type Place = cell(Size) | off_site
 
 pub data Move { from: Place, to: Place, quantity: Quantity }
 
+// Whether that's the straight line between two cells' centres, in metres, or none for a trip on or
+// off the site. The squares agree to about 12 digits.
+pub spec fn is_distance_on(site: Site, from: Place, to: Place, distance: F64?) -> Bool {
+  (:cell(start), :cell(end)) = (from, to) else return distance is none
+  metres = distance else return false
+  squared = site.shape.position(start).squared_cells_to(site.shape.position(end))
+  cells = metres / (F64(site.cell_size.units) / 1000.0)
+  metres >= 0.0 and (cells * cells - squared).abs() <= squared * 1e-12 + 1e-20
+}
+
 // The straight line between the two cells' centres, in metres. An import or an export has none.
 pub fn Move.distance(self, site: Site) -> F64? {
-  claim (result is none) == (@from is :off_site or @to is :off_site)
-
-  // The squares agree to about 12 digits.
-  claim if (@from, @to, result) is (:cell(from), :cell(to), some(metres)) {
-    squared = site.shape.position(from).squared_cells_to(site.shape.position(to))
-    cells = metres / (F64(site.cell_size.units) / 1000.0)
-    metres >= 0.0 and (cells * cells - squared).abs() <= squared * 1e-12 + 1e-20
-  }
+  claim is_distance_on(site, @from, @to, result)
 
   (:cell(from), :cell(to)) = (@from, @to) else return none
   width = F64(site.cell_size.units) / 1000.0

@@ -1,5 +1,5 @@
 // Plans the moves that take a site to its proposed elevations.
-import ./ledger { Ledger, Move, brought_to, is_sound, taken_from }
+import ./ledger { Ledger, Move, brought_to, is_distance_on, is_sound, taken_from }
 import ./routes { short_routes }
 import ./site { Site }
 import ./soil { Mass, Quantity }
@@ -25,6 +25,11 @@ pub fn Plan.new(site: Site) -> Plan {
   }
 
   claim every move in result.moves { is_sound(move, site.cut.size, site.soil) }
+
+  // Whatever other sites the caller holds, every distance is measured on this one.
+  claim every other: Site {
+    every move in result.moves { is_distance_on(site, move.from, move.to, move.distance(other)) }
+  }
 
   // The totals are those of the moves.
   claim result.dug.mass.micrograms == cut and result.placed.mass.micrograms == fill
