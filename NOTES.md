@@ -21,6 +21,7 @@
 6. Soil isn't hauled much further than it has to be.
 7. A number below -900 m or above 9000 m in a CSV grid never moves any soil.
 8. I never get a plan for soil that's heavier loose than in the bank or compacted.
+9. Every distance that I'm given is measured on the site that was planned.
 
 ## Other rules
 - A density is at least 1 kg/m³, and has no upper limit. Densities may be equal.

@@ -75,6 +75,9 @@ fn main() {
 `Grid.of_rows` takes elevations that you already hold, and doesn't apply the limits of a CSV grid.
 `site.shape.position(cell)` gives a cell's row and column.
 
+`move.distance` and `plan.average_haul()` are in metres, on the site that was planned. Neither takes
+a site, and only `Plan.new` can make a plan or a move, which callers can read but not change.
+
 ## What's proved
 
 Grids and sites:
@@ -101,8 +104,8 @@ Every plan that `Plan.new` returns:
 
 Distances, for calls that return:
 
-- A haul's distance is the straight line between its cells' centres, to about 12 digits. An import or
-  an export has none.
+- A haul's distance is the straight line between its cells' centres on the site that was planned, to
+  about 12 digits. An import or an export has none.
 - The average haul is the sum of each haul's mass times its distance, over the mass that's hauled, as
   floating point works that out. Imports and exports don't count, and it's none just when nothing is
   hauled within the site.
@@ -128,6 +131,8 @@ doesn't run out.
 - **That the kinds of volume can't be mixed.** The compiler enforces it, and test/volumes.sh checks
   that it refuses to pass, add, compare or cast one as another. A caller can still convert on purpose,
   as with `.units` or `from_decimal`.
+- **That a plan can't be mixed with another site.** The compiler enforces it, and test/sites.sh checks
+  that it refuses to measure a plan on one, or to give a plan its moves or distances.
 - **Reading CSV:** that each number lands in its own row and column, how it's rounded, and which
   cells count as missing.
 - **All that the command prints.** Each move, volume, distance and total is read back and checked, on

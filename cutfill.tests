@@ -6,7 +6,7 @@ test "a caller plans a site from elevations that it already holds" {
   grading = Plan.new(yard)
 
   expect grading.balance() == :shortage and grading.imported.loose == 13.889
-  expect grading.moves.map(move => move.distance(yard)) == [10.0, none]
+  expect grading.moves.map(move => move.distance) == [10.0, none]
   expect grading.moves[0].to is :cell(cell)
     and yard.shape.position(cell) == Position { row: 1, column: 2 }
 }
@@ -17,6 +17,13 @@ test "a caller that holds two sites gets the distances of the one that was plann
   square = Site.new(Grid.from_csv("11,9\n10,10"), Grid.from_csv("10,10\n10,10"), 5, clay)
   (long, short) = (Plan.new(strip), Plan.new(square))
 
-  expect long.average_haul(square) == 20.0 and long.moves[0].distance(square) == 20.0
-  expect short.average_haul(strip) == 5.0 and short.moves[0].distance(strip) == 5.0
+  expect long.average_haul() == 20.0 and long.moves[0].distance == 20.0
+  expect short.average_haul() == 5.0 and short.moves[0].distance == 5.0
+}
+
+test "a caller can print a whole move" {
+  clay = Soil { bank: 1800, loose: 1440, compacted: 2000 }
+  grading = Plan.new(Site.new(Grid.from_csv("11,9"), Grid.from_csv("10,10"), 10, clay))
+  expect "{grading.moves[0]}"
+    == "Move \{ from: cell(0), to: cell(1), quantity: {grading.moves[0].quantity} }"
 }

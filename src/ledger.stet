@@ -5,7 +5,19 @@ import ./soil { Mass, Micrograms, Quantity, Soil }
 // `Shape.position` gives a cell's row and column.
 pub type Place = cell(Size) | off_site
 
-pub data Move { from: Place, to: Place, quantity: Quantity }
+// Made by `Plan.new`. The distance is the straight line between the two cells' centres, in metres,
+// on the site that was planned. An import or an export has none.
+pub type Move {
+  pub readonly from: Place,
+  pub readonly to: Place,
+  pub readonly quantity: Quantity,
+  pub readonly distance: F64?,
+}
+  claim (@distance is none) == (@from is :off_site or @to is :off_site)
+
+pub Move is Shown {
+  fn text(self) -> Text { "Move \{ from: {@from}, to: {@to}, quantity: {@quantity} }" }
+}
 
 // Whether that's the straight line between two cells' centres, in metres, or none for a trip on or
 // off the site. The squares agree to about 12 digits.
@@ -17,13 +29,12 @@ pub spec fn is_distance_on(site: Site, from: Place, to: Place, distance: F64?) -
   metres >= 0.0 and (cells * cells - squared).abs() <= squared * 1e-12 + 1e-20
 }
 
-// The straight line between the two cells' centres, in metres. An import or an export has none.
-pub fn Move.distance(self, site: Site) -> F64? {
-  claim is_distance_on(site, @from, @to, result)
+fn distance_on(site: Site, from: Place, to: Place) -> F64? {
+  claim is_distance_on(site, from, to, result)
 
-  (:cell(from), :cell(to)) = (@from, @to) else return none
+  (:cell(start), :cell(end)) = (from, to) else return none
   width = F64(site.cell_size.units) / 1000.0
-  site.shape.position(from).cells_to(site.shape.position(to)) * width
+  site.shape.position(start).cells_to(site.shape.position(end)) * width
 }
 
 pub spec fn taken_from(moves: [Move], place: Place) -> Int {
@@ -51,7 +62,7 @@ pub spec fn is_sound(move: Move, cell_count: Int, soil: Soil) -> Bool {
 
 // Each list has an account for every cell, and then a last one for everywhere off the site.
 internal type Ledger {
-  pub readonly soil: Soil,
+  pub readonly site: read Site,
   pub readonly supply: List<Micrograms>,
   pub readonly demand: List<Micrograms>,
   pub readonly to_give: List<Micrograms>,
@@ -67,16 +78,18 @@ internal type Ledger {
   claim every account in 0..@supply.size {
     brought_to(@moves, place_of(account, @supply.size)) + @to_take[account] == @demand[account]
   }
-  claim every move in @moves { is_sound(move, @supply.size - 1, @soil) }
+  claim every move in @moves { is_sound(move, @supply.size - 1, @site.soil) }
+  claim every move in @moves { is_distance_on(@site, move.from, move.to, move.distance) }
 
 internal fn place_of(account: Size, account_count: Size) -> Place {
   if account == account_count - 1 { :off_site } else { :cell(account) }
 }
 
-internal fn Ledger.new(soil: Soil, supply: [Micrograms], demand: [Micrograms]) -> Ledger {
+internal fn Ledger.new(site: Site, supply: [Micrograms], demand: [Micrograms]) -> Ledger {
+  from site
   proved require supply.size >= 1 and demand.size == supply.size and supply.sum() == demand.sum()
 
-  Ledger { soil, supply, demand, to_give: supply, to_take: demand, moves: [] }
+  Ledger { site, supply, demand, to_give: supply, to_take: demand, moves: [] }
 }
 
 // Moves as much as the one can give and the other can take, which may be nothing.
@@ -87,10 +100,12 @@ internal fn Ledger.haul(edit self, from: Size, to: Size) {
   if micrograms == 0 { return }
   @to_give[from] -= micrograms
   @to_take[to] -= micrograms
+  (start, end) = (place_of(from, @supply.size), place_of(to, @supply.size))
   @moves.push(Move {
-    from: place_of(from, @supply.size),
-    to: place_of(to, @supply.size),
-    quantity: @soil.measure(Mass { micrograms }),
+    from: start,
+    to: end,
+    quantity: @site.soil.measure(Mass { micrograms }),
+    distance: distance_on(@site, start, end),
   })
 }
 

@@ -11,5 +11,5 @@ test "a move's distance is the straight line between its cells, in metres" {
     (:cell(3), :off_site, none),
     (:off_site, :cell(3), none),
   )
-  expect Move { from, to, quantity: soil.measure(Mass { micrograms: 1 }) }.distance(site) == metres
+  expect distance_on(site, from, to) == metres
 }

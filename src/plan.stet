@@ -4,12 +4,13 @@ import ./routes { short_routes }
 import ./site { Site }
 import ./soil { Mass, Quantity }
 
-pub data Plan {
-  moves: List<Move>,
-  dug: Quantity,
-  imported: Quantity,
-  placed: Quantity,
-  exported: Quantity,
+// Made by `Plan.new`, so all of its moves belong to one site.
+pub type Plan {
+  pub readonly moves: List<Move>,
+  pub readonly dug: Quantity,
+  pub readonly imported: Quantity,
+  pub readonly placed: Quantity,
+  pub readonly exported: Quantity,
 }
 
 pub type Balance = shortage | balanced | surplus
@@ -26,10 +27,8 @@ pub fn Plan.new(site: Site) -> Plan {
 
   claim every move in result.moves { is_sound(move, site.cut.size, site.soil) }
 
-  // Whatever other sites the caller holds, every distance is measured on this one.
-  claim every other: Site {
-    every move in result.moves { is_distance_on(site, move.from, move.to, move.distance(other)) }
-  }
+  // Every distance is measured on the site that was planned.
+  claim every move in result.moves { is_distance_on(site, move.from, move.to, move.distance) }
 
   // The totals are those of the moves.
   claim result.dug.mass.micrograms == cut and result.placed.mass.micrograms == fill
@@ -52,7 +51,7 @@ pub fn Plan.new(site: Site) -> Plan {
   shortage = max(placed - dug, 0)
   surplus = max(dug - placed, 0)
 
-  var books = Ledger.new(site.soil, site.cut + [shortage], site.fill + [surplus])
+  var books = Ledger.new(site, site.cut + [shortage], site.fill + [surplus])
   for route in short_routes(site) { books.haul(route.from, route.to) }
 
   // This makes the imports or exports. It would finish the job after any routes at all, so the
@@ -88,27 +87,25 @@ spec fn hauled(moves: [Move]) -> Int {
 }
 
 // Each haul's mass times its distance, added up.
-spec fn haulage(moves: [Move], site: Site) -> F64 {
+spec fn haulage(moves: [Move]) -> F64 {
   last = moves.last() else return 0.0
-  earlier = haulage(moves[..moves.size - 1], site)
-  match last.distance(site) {
+  earlier = haulage(moves[..moves.size - 1])
+  match last.distance {
     some(metres) => earlier + F64(last.quantity.mass.micrograms) * metres
     none => earlier
   }
 }
 
 // In metres, weighted by mass. It's none if nothing is hauled within the site.
-pub fn Plan.average_haul(self, site: Site) -> F64? {
+pub fn Plan.average_haul(self) -> F64? {
   claim (result is none) == (hauled(@moves) == 0)
-  claim if result is some(average) {
-    identical(average, haulage(@moves, site) / F64(hauled(@moves)))
-  }
+  claim if result is some(average) { identical(average, haulage(@moves) / F64(hauled(@moves))) }
 
   var mass: i128 = 0, mass_by_distance = 0.0
   for at, move in @moves {
-    invariant identical(mass_by_distance, haulage(@moves[..at], site))
+    invariant identical(mass_by_distance, haulage(@moves[..at]))
 
-    distance = move.distance(site) else continue
+    distance = move.distance else continue
     mass += move.quantity.mass.micrograms
     mass_by_distance += F64(move.quantity.mass.micrograms) * distance
   }

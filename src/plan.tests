@@ -34,10 +34,7 @@ test "a site that's all cut, all fill or already at grade" {
   expect plan_for("1,2", "1,2").moves.is_empty()
 }
 
-fn average_for(existing: Str, proposed: Str) -> F64? {
-  site = Site.new(Grid.from_csv(existing), Grid.from_csv(proposed), 10, clay)
-  Plan.new(site).average_haul(site)
-}
+fn average_for(existing: Str, proposed: Str) -> F64? { plan_for(existing, proposed).average_haul() }
 
 test "the average haul goes by mass, and leaves out imports and exports" {
   // Three parts go 10 m, and one goes 30 m.
@@ -104,8 +101,8 @@ test "the average haul is between the shortest and the longest" (
   }
 
   plan = Plan.new(site)
-  distances = plan.moves.filter_map(move => move.distance(site))
-  average = plan.average_haul(site) else {
+  distances = plan.moves.filter_map(move => move.distance)
+  average = plan.average_haul() else {
     expect distances.is_empty()
     return
   }

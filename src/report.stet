@@ -15,7 +15,7 @@ pub fn move_line(site: Site, move: Move) -> Text {
     "haul"
   }
 
-  distance = move.distance(site).map(metres => metres.to_fixed(2)) else ""
+  distance = move.distance.map(metres => metres.to_fixed(2)) else ""
   Quantity { mass, bank, loose, compacted } = move.quantity
   ends = "{place_fields(site, move.from)},{place_fields(site, move.to)}"
   "{kind},{ends},{distance},{mass},{bank},{loose},{compacted}\n"
@@ -38,7 +38,7 @@ pub fn summary(site: Site, plan: Plan) -> Text {
 
   var text = unicode.format_table(rows, [:left, :right, :right, :right, :right])
   text.add("\n{verdict(plan)}\n")
-  if plan.average_haul(site) is some(metres) {
+  if plan.average_haul() is some(metres) {
     text.add("The average haul within the site is {metres.to_fixed(2)} m.\n")
   }
 

@@ -68,7 +68,7 @@ fn expect_no_haul_left(site: Site) {
 fn expect_short_hauls(cuts: [List<Int>]) {
   site = site_of(cuts)
   expect_no_haul_left(site)
-  average = Plan.new(site).average_haul(site)
+  average = Plan.new(site).average_haul()
   least = least_average_haul(cuts)
   expect (average is none) == (least is none)
   if (average, least) is (some(found), some(best)) { expect best - 1e-5 <= found <= best * 1.03 }
