@@ -1,12 +1,7 @@
 # Notes
 
 ## Open questions
-- **Where does soil enter and leave the site?** The spec names no gate, borrow pit or tip. So a trip
-  on or off the site counts the same for every cell, and only hauls within the site are shortened.
-- **Is imported soil the same as the site's?** The spec gives one set of densities, so it's taken to be.
-- **Which units?** The spec names none. Lengths are in metres, and densities in kg/m³.
-- **Is a blank line between rows spacing, or a lost row?** It's taken as spacing, so the rows below
-  it move up. The alternative is to refuse it.
+None.
 
 ## Rules that must always hold
 1. No soil appears or vanishes: what's dug plus what's brought in weighs exactly as much as what's
@@ -24,6 +19,10 @@
 9. Every distance that I'm given is measured on the site that was planned.
 
 ## Other rules
+- A trip on or off the site counts the same for every cell, so only hauls within the site are
+  shortened.
+- Imported soil has the site's densities.
+- Lengths are in metres, and densities in kg/m³.
 - A density is at least 1 kg/m³, and has no upper limit. Densities may be equal.
 - If `--loose` is greater than both of the other densities, the message names `--bank`.
 - An elevation is rounded to the millimetre from about its first 15 digits, and a tie goes to the
@@ -33,6 +32,6 @@
 - A cell's width is refused, and not rounded, if it isn't a whole number of millimetres.
 - A site whose cut or fill is over 9 trillion tonnes is refused, since its volumes might not fit.
 - A haul may cross a skipped cell.
-- Blank lines in a grid are ignored, except before its first row, or in a grid of one column, where
-  each is a row with one missing elevation.
+- A blank line between rows, or after the last, is spacing. But before a grid's first row, or in a
+  grid of one column, it's a row with one missing elevation.
 - Hauls are listed first, and then imports or exports. Their order isn't a schedule.
