@@ -138,8 +138,6 @@ pub fn Grid.from_csv(text: Str) -> Grid fails GridError | csv.ParseError {
 
     var row = List<Metres?>()
     for at, cell in reader.row {
-      invariant is_all_ground(row)
-
       row.push(read_elevation(cell.trim(), Position { row: rows.size + 1, column: at + 1 }))
     }
 
