@@ -6,8 +6,8 @@ None.
 ## Rules that must always hold
 1. No soil appears or vanishes: what's dug plus what's brought in weighs exactly as much as what's
    placed plus what's hauled away.
-2. Carrying out the plan leaves every cell at its proposed elevation, and no cell is both dug and
-   filled.
+2. Carrying out the plan leaves every cell at its proposed elevation, with any shift that I asked
+   for, and no cell is both dug and filled.
 3. Shortage or surplus is decided by mass, and I never pay to bring soil in while I haul soil away.
 4. A move's bank, loose and compacted volumes are the same soil, and one kind is never taken for
    another.
@@ -17,6 +17,9 @@ None.
 7. A number below -900 m or above 9000 m in a CSV grid never moves any soil.
 8. I never get a plan for soil that's heavier loose than in the bank or compacted.
 9. Every distance that I'm given is measured on the site that was planned.
+10. No allowed shift leaves less soil to bring in or haul away than the one that I'm given.
+11. A fixed cell's grade never changes, and all the movable ones shift alike, within my limits.
+12. Planning the saved grade, without balancing, gives the same moves and masses.
 
 ## Other rules
 - A trip on or off the site counts the same for every cell, so only hauls within the site are
@@ -31,7 +34,18 @@ None.
   a number, and is refused.
 - A cell's width is refused, and not rounded, if it isn't a whole number of millimetres.
 - A site whose cut or fill is over 9 trillion tonnes is refused, since its volumes might not fit.
+  When it's balanced, that goes by the shifted grade alone, and plays no part in choosing the shift.
 - A haul may cross a skipped cell.
 - A blank line between rows, or after the last, is spacing. But before a grid's first row, or in a
   grid of one column, it's a row with one missing elevation.
 - Hauls are listed first, and then imports or exports. Their order isn't a schedule.
+- A limit of 0 turns balancing on too. Like a cell's width, a limit is refused if it isn't a whole
+  number of millimetres, or is too large to hold (over about 9 × 10¹⁵ m).
+- A skipped cell counts for nothing in the balance. If it's movable and only its existing elevation
+  is missing, its grade still shifts, and so it can stop the shift at -900 m or 9000 m.
+- A library caller's grade that's already above 9000 m may be kept or lowered, and one that's below
+  -900 m may be kept or raised.
+- The movable grid's numbers are rounded like elevations, so `1.0` and `1.0004` are 1. A missing one
+  is refused even with `--missing skip`.
+- The grade is saved before the hauls are planned, and stays saved if the moves can't be written. It
+  may replace one of the run's own grids.
