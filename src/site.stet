@@ -144,6 +144,20 @@ pub fn Site.new(
   // Those that are left out are counted, once each.
   claim if succeeds { result.skipped_cells == gap_count(before, after) }
 
+  skipped_cells = check_site(existing, proposed, soil, missing)
+  Site {
+    shape: existing.shape,
+    cell_size,
+    soil,
+    cut: weigh_layers(existing.elevations, proposed.elevations, cell_size, soil.bank),
+    fill: weigh_layers(proposed.elevations, existing.elevations, cell_size, soil.compacted),
+    skipped_cells,
+  }
+}
+
+// Refuses all that `Site.new` does, but for too much soil. Returns the number of skipped cells.
+internal fn check_site(existing: Grid, proposed: Grid, soil: Soil, missing: Missing) -> Size
+    fails SiteError {
   if soil.loose > soil.bank or soil.loose > soil.compacted { fail :loose_too_heavy }
 
   shape = existing.shape
@@ -159,15 +173,7 @@ pub fn Site.new(
   }
 
   if skipped_cells == existing.elevations.size { fail :every_cell_missing }
-
-  Site {
-    shape,
-    cell_size,
-    soil,
-    cut: weigh_layers(existing.elevations, proposed.elevations, cell_size, soil.bank),
-    fill: weigh_layers(proposed.elevations, existing.elevations, cell_size, soil.compacted),
-    skipped_cells,
-  }
+  skipped_cells
 }
 
 fn refuse_gaps(grid: Grid, surface: Surface) fails SiteError {
