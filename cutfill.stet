@@ -1,11 +1,14 @@
 // Plans the soil moves that grade a site, and balances them by mass.
 //
-// Make a `Grid` of each surface, compare the two with `Site.new`, and pass that to `Plan.new`.
+// Make a `Grid` of each surface, compare the two with `Site.new`, and pass that to `Plan.new`. To
+// raise or lower the grade until the site balances, get the site from `Regrade.new`.
 pub module
 
 import ./src/grid
 import ./src/ledger
 import ./src/plan
+import ./src/regrade
+import ./src/shift
 import ./src/site
 import ./src/soil
 
@@ -30,6 +33,10 @@ pub type Missing = site.Missing
 pub type Surface = site.Surface
 pub type Site = site.Site
 pub type SiteError = site.SiteError
+
+pub type Limit = shift.Limit
+pub type Limits = shift.Limits
+pub type Regrade = regrade.Regrade
 
 pub type Place = ledger.Place
 pub type Move = ledger.Move

@@ -27,3 +27,13 @@ test "a caller can print a whole move" {
   expect "{grading.moves[0]}"
     == "Move \{ from: cell(0), to: cell(1), quantity: {grading.moves[0].quantity} }"
 }
+
+test "a caller balances a site, and plans it" {
+  clay = Soil { bank: 1800, loose: 1440, compacted: 2000 }
+  limits = Limits { max_lower: 0.5 }
+  lowered = Regrade.new(Grid.from_csv("11,9"), Grid.from_csv("10,10"), 10, clay, limits)
+
+  expect lowered.shift == -0.053 and not lowered.is_limited
+  expect lowered.grade.elevations == [9.947, 9.947]
+  expect Plan.new(lowered.site).exported.loose == 0.097
+}

@@ -113,6 +113,14 @@ pub fn Grid.of_rows(rows: [List<Metres?>]) -> Grid fails GridError {
   Grid { shape: Shape { rows: rows.size, columns }, elevations }
 }
 
+// Adds `shift` to each elevation that isn't missing.
+internal fn Grid.shifted(self, shift: Metres) -> Grid {
+  Grid {
+    shape: @shape,
+    elevations: @elevations.map(elevation => elevation.map(metres => metres + shift)),
+  }
+}
+
 spec fn is_all_ground(elevations: [Metres?]) -> Bool {
   every elevation in elevations {
     if elevation is some(metres) { -900 <= metres <= 9000 }
@@ -149,7 +157,10 @@ pub fn Grid.from_csv(text: Str) -> Grid fails GridError | csv.ParseError {
 
 // Where it has no data, survey software writes a number that no ground could have. No list of those
 // markers is complete, so any number outside these limits is taken for one.
-type Ground = Metres where -900 <= it <= 9000
+type Ground = Metres where lowest_ground <= it <= highest_ground
+
+internal const lowest_ground: Metres = -900
+internal const highest_ground: Metres = 9000
 
 fn read_elevation(text: Str, position: Position) -> Ground? fails GridError {
   if text.lower_ascii() is "" | "na" | "nan" { return none }
