@@ -37,6 +37,7 @@ pub type SiteError = site.SiteError
 pub type Limit = shift.Limit
 pub type Limits = shift.Limits
 pub type Regrade = regrade.Regrade
+pub type MovableError = regrade.MovableError
 
 pub type Place = ledger.Place
 pub type Move = ledger.Move

@@ -113,12 +113,14 @@ pub fn Grid.of_rows(rows: [List<Metres?>]) -> Grid fails GridError {
   Grid { shape: Shape { rows: rows.size, columns }, elevations }
 }
 
-// Adds `shift` to each elevation that isn't missing.
-internal fn Grid.shifted(self, shift: Metres) -> Grid {
-  Grid {
-    shape: @shape,
-    elevations: @elevations.map(elevation => elevation.map(metres => metres + shift)),
+// Adds `shift` to the elevation of each movable cell that has one.
+internal fn Grid.shifted(self, is_movable: [Bool], shift: Metres) -> Grid {
+  var elevations = copy @elevations
+  for cell, elevation in @elevations {
+    if is_movable[cell] and elevation is some(metres) { elevations[cell] = metres + shift }
   }
+
+  Grid { shape: @shape, elevations }
 }
 
 spec fn is_all_ground(elevations: [Metres?]) -> Bool {

@@ -1,4 +1,4 @@
-import ./grid { Position }
+import random
 import ./shift { Limit }
 
 const clay = Soil { bank: 1800, loose: 1440, compacted: 2000 }
@@ -72,4 +72,101 @@ test "a site is refused as it is without balancing" {
     row: 1,
     column: 2,
   })
+}
+
+fn partly(existing: Str, proposed: Str, movable: Str) -> Regrade {
+  (before, after) = (Grid.from_csv(existing), Grid.from_csv(proposed))
+  Regrade.new(before, after, 10, clay, wide, :skip, Grid.from_csv(movable))
+}
+
+test "a fixed cell counts in the balance, but neither shifts nor stops the others" {
+  expect partly("12,10.1,10", "10,10,10", "0,1,1").grade.elevations == [10, 10.95, 10.95]
+  expect partly("9000,11", "9000,10", "0,1").grade.elevations == [9000, 11]
+  expect partly("-900,9", "-900,10", "0,1").grade.elevations == [-900, 9]
+}
+
+test "a movable grid of another shape is refused, even with as many cells" {
+  expect partly("1,2", "1,2", "1\n1") fails MovableError.different_shape(
+    Shape { rows: 2, columns: 1 },
+    Shape { rows: 1, columns: 2 },
+  )
+}
+
+test "a mark that isn't 1 or 0 is refused and named, even in a skipped cell" {
+  mark = each("2", "-1", "0.5", "0.999", "", "NA", "-9999")
+  expect partly(each("1,2", "1,NA"), "1,2", "1,{mark}") fails MovableError.not_one_or_zero(
+    Position { row: 1, column: 2 }
+  )
+}
+
+test "a site is refused if no movable cell counts in the balance" {
+  expect partly("1,2", "1,2", "0,0") fails MovableError.nothing_to_move
+  expect partly("NA,2,3", "1,NA,3", "1,1,0") fails MovableError.nothing_to_move
+}
+
+type Length = Int where 1 <= it <= 6
+type Reach = Int where 0 <= it <= 30
+type Density = Int where 1 <= it <= 4  // So few make ties common.
+
+// The model tries each shift in turn, and has `Site.new` weigh the site at that grade.
+test "the shift is the best of all that are allowed" (
+  length: Length,
+  max_raise: Reach,
+  max_lower: Reach,
+  bank: Density,
+  compacted: Density,
+  seed: u32,
+) {
+  var rng = random.new(seed)
+  level = each(-900_000, 0, 9_000_000) + rng.between(-15, 15)
+  elevations = List<Metres?>.filled_by(2 * length, _ => {
+    if rng.chance(0.1) { none } else { Metres.units(level + rng.between(-10, 10)) }
+  })
+
+  (before, after) = (elevations[..length], elevations[length..])
+  moves = List.filled_by(length, _ => rng.chance(0.7))
+  existing = Grid.of_rows([copy before])
+  movable = Grid.of_rows([List<Metres?>.filled_by(length, at => if moves[at] { 1 } else { 0 })])
+  soil = Soil { bank, loose: 1, compacted }
+  limits = Limits { max_raise: Metres.units(max_raise), max_lower: Metres.units(max_lower) }
+  found = Regrade.new(
+    existing,
+    Grid.of_rows([copy after]),
+    2,
+    soil,
+    limits,
+    :skip,
+    movable,
+  ) catch e {
+    expect e is MovableError(:nothing_to_move) | SiteError(:every_cell_missing)
+    for at in 0..length {
+      expect not moves[at] or before[at] is none or after[at] is none
+    }
+
+    return
+  }
+
+  // For each shift, the mass that it leaves, its distance from 0, and itself.
+  var allowed = List<(i128, Int, Int)>(), others = List<i128>()
+  for shift in -150..=150 {
+    var grade = copy after, is_allowed = -max_lower <= shift <= max_raise
+    for at in 0..length {
+      if moves[at] and after[at] is some(metres) {
+        shifted = metres + Metres.units(shift)
+        grade[at] = shifted
+        if (shift > 0 and shifted > 9000) or (shift < 0 and shifted < -900) { is_allowed = false }
+      }
+    }
+
+    site = Site.new(existing, Grid.of_rows([grade]), 2, soil, :skip)
+    left = (site.cut.sum() - site.fill.sum()).abs()
+    if is_allowed { allowed.push((left, shift.abs(), shift)) } else { others.push(left) }
+    if shift == found.shift.units {
+      expect found.grade.elevations == grade
+      expect found.site.cut == site.cut and found.site.fill == site.fill
+    }
+  }
+
+  (least, _, best) = allowed.sorted()[0]
+  expect found.outcome() == (Metres.units(best), others.any(left => left < least))
 }

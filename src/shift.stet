@@ -8,13 +8,13 @@ pub type Limit = Metres where it >= 0, "must be 0 or more"
 // How far the grade may move.
 pub data Limits { max_raise: Limit = 0, max_lower: Limit = 0 }
 
-internal data Cell { existing: Metres?, proposed: Metres? }
+internal data Cell { existing: Metres?, proposed: Metres?, is_movable: Bool }
 
 // `is_limited` says that a shift which isn't allowed would leave less to bring in or haul away.
 internal data Choice { shift: Metres, is_limited: Bool }
 
 // Returns the allowed shift that leaves the least mass to bring in or haul away, or of two that
-// tie, the one nearer 0.
+// tie, the one nearer 0. Some movable cell has to have both of its elevations.
 internal fn best_shift(cells: [Cell], soil: Soil, limits: Limits) -> Choice {
   (lowest, highest) = allowed_shifts(cells, limits)
 
@@ -43,6 +43,7 @@ internal fn best_shift(cells: [Cell], soil: Soil, limits: Limits) -> Choice {
 fn allowed_shifts(cells: [Cell], limits: Limits) -> (Int, Int) {
   var lowest = -limits.max_lower.units, highest = limits.max_raise.units
   for cell in cells {
+    if not cell.is_movable { continue }
     grade = cell.proposed else continue
     lowest = Int(max(lowest, min(i128(lowest_ground.units) - grade.units, 0)))
     highest = Int(min(highest, max(i128(highest_ground.units) - grade.units, 0)))
@@ -73,7 +74,7 @@ fn total_depths(cells: [Cell], shift: i128) -> (i128, i128) {
   var cut: i128 = 0, fill: i128 = 0
   for cell in cells {
     (some(ground), some(grade)) = (cell.existing, cell.proposed) else continue
-    depth = i128(ground.units) - grade.units - shift
+    depth = i128(ground.units) - grade.units - (if cell.is_movable { shift } else { 0 })
     cut += max(depth, 0)
     fill += max(-depth, 0)
   }
