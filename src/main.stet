@@ -2,11 +2,15 @@
 import cli
 import io
 import system
-import /cutfill { CellSize, Density, Grid, Missing, Plan, Site, Soil }
+import /cutfill {
+  CellSize, Density, Grid, GridError, Limit, Limits, Missing, MovableError, Plan, Regrade, Site,
+  SiteError, Soil,
+}
 import ./report
 
 // Plans the soil moves that grade a site. EXISTING and PROPOSED are CSV grids of elevations in
-// metres. The moves go to standard output as CSV, and the totals to standard error.
+// metres. The moves go to standard output as CSV, and the totals to standard error. With
+// --max-raise or --max-lower, the grade is first shifted to balance the site.
 data Options {
   existing: cli.File,
   proposed: cli.File,
@@ -15,9 +19,14 @@ data Options {
   loose: Density,              // its density in the truck
   compacted: Density,          // its density once it's placed
   missing: Missing = :refuse,  // what to do with a cell that lacks an elevation
+  max_raise: Limit?,           // balance the site, raising the grade by at most this
+  max_lower: Limit?,           // balance the site, lowering the grade by at most this
+  movable: cli.File?,          // a grid with 1 where the grade may move, and 0 where it's fixed
 }
   where loose <= bank, "--loose is greater than --bank",
-    loose <= compacted, "--loose is greater than --compacted"
+    loose <= compacted, "--loose is greater than --compacted",
+    movable is none or max_raise is not none or max_lower is not none,
+    "--movable needs --max-raise or --max-lower"
 
 Options is cli.Cli {
   existing as "EXISTING",
@@ -26,7 +35,10 @@ Options is cli.Cli {
   bank as "--bank KG_PER_M3",
   loose as "--loose KG_PER_M3",
   compacted as "--compacted KG_PER_M3",
-  missing as "--missing"
+  missing as "--missing",
+  max_raise as "--max-raise METRES",
+  max_lower as "--max-lower METRES",
+  movable as "--movable FILE"
 }
 
 type Failure { exit_code: u8, message: Text }
@@ -35,29 +47,49 @@ const bad_grids = 1
 const unreadable_file = 2
 const lost_output = 3
 
-fn read_grid(file: cli.File) -> Grid {
+// `content` says what a cell should hold.
+fn read_grid(file: cli.File, content: Str = "an elevation in metres") -> Grid {
   text = io.read_text(file.path()) catch e {
     fail Failure { exit_code: unreadable_file, message: "{e.unquoted()}" }
   }
 
   Grid.from_csv(text) catch e {
-    fail Failure { exit_code: bad_grids, message: "{file}: {e}" }
+    reason = if e is GridError(:not_an_elevation(at)) { "{at} isn't {content}" } else { "{e}" }
+    fail Failure { exit_code: bad_grids, message: "{file}: {reason}" }
   }
 }
 
-fn read_site(options: Options) -> Site {
+// Returns the site to plan, and the lines that end its totals.
+fn read_site(options: Options) -> (Site, Text) {
   existing = read_grid(options.existing)
   proposed = read_grid(options.proposed)
   soil = Soil { bank: options.bank, loose: options.loose, compacted: options.compacted }
-  Site.new(existing, proposed, options.cell_size, soil, options.missing) catch e {
-    hint = if e is :missing_elevation(_, _) {
-      " (--missing skip leaves such cells out)"
-    } else {
-      ""
+  if options.max_raise is none and options.max_lower is none {
+    site = Site.new(existing, proposed, options.cell_size, soil, options.missing) catch e {
+      fail refusal(e)
     }
 
-    fail Failure { exit_code: bad_grids, message: "{e}{hint}" }
+    return (site, "")
   }
+
+  limits = Limits { max_raise: options.max_raise else 0, max_lower: options.max_lower else 0 }
+  movable = options.movable.map(file => read_grid(file, "1 or 0"))
+  regrade = Regrade.new(
+    existing, proposed, options.cell_size, soil, limits, options.missing, movable,
+  ) catch e {
+    fail match e {
+      SiteError(reason) => refusal(reason)
+      MovableError(reason) => Failure { exit_code: bad_grids, message: "{reason}" }
+    }
+  }
+
+  shift_lines = report.shift_lines(regrade)
+  (regrade.site, shift_lines)
+}
+
+fn refusal(e: SiteError) -> Failure {
+  hint = if e is :missing_elevation(_, _) { " (--missing skip leaves such cells out)" } else { "" }
+  Failure { exit_code: bad_grids, message: "{e}{hint}" }
 }
 
 fn run(options: Options) {
@@ -67,7 +99,7 @@ fn run(options: Options) {
     io.with_stdout never failed and Stderr.write never returned :failed(_)
   }
 
-  site = read_site(options)
+  (site, shift_lines) = read_site(options)
   plan = Plan.new(site)
   io.with_stdout(add => {
     add(report.moves_header)
@@ -77,7 +109,7 @@ fn run(options: Options) {
   }
 
   // `io.print_error` would ignore a failure.
-  if Stderr.write(report.summary(site, plan)) is :failed(_) {
+  if Stderr.write(report.summary(site, plan) + shift_lines) is :failed(_) {
     fail Failure { exit_code: lost_output, message: "the totals are incomplete" }
   }
 }

@@ -1,6 +1,6 @@
 // Words a plan: its moves as CSV, and its totals as a table.
 import unicode
-import /cutfill { Move, Place, Plan, Quantity, Site }
+import /cutfill { Move, Place, Plan, Quantity, Regrade, Site }
 
 pub const moves_header =
   "kind,from_row,from_column,to_row,to_column,distance_m,mass_kg,bank_m3,loose_m3,compacted_m3\n"
@@ -59,4 +59,17 @@ fn verdict(plan: Plan) -> Text {
     :surplus => "The site has a surplus: haul away {plan.exported.loose} loose m³."
     :balanced => "The site balances."
   }
+}
+
+pub fn shift_lines(regrade: Regrade) -> Text {
+  var text = if regrade.shift > 0 {
+    "Raised the grade by {regrade.shift} m.\n"
+  } else if regrade.shift < 0 {
+    "Lowered the grade by {-regrade.shift} m.\n"
+  } else {
+    "Kept the grade as proposed.\n"
+  }
+
+  if regrade.is_limited { text.add("A limit keeps the site from balancing.\n") }
+  text
 }
