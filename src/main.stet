@@ -22,11 +22,14 @@ data Options {
   max_raise: Limit?,           // balance the site, raising the grade by at most this
   max_lower: Limit?,           // balance the site, lowering the grade by at most this
   movable: cli.File?,          // a grid with 1 where the grade may move, and 0 where it's fixed
+  save_grade: cli.File?,       // where to write the grade that was planned
 }
   where loose <= bank, "--loose is greater than --bank",
     loose <= compacted, "--loose is greater than --compacted",
     movable is none or max_raise is not none or max_lower is not none,
-    "--movable needs --max-raise or --max-lower"
+    "--movable needs --max-raise or --max-lower",
+    save_grade is none or max_raise is not none or max_lower is not none,
+    "--save-grade needs --max-raise or --max-lower"
 
 Options is cli.Cli {
   existing as "EXISTING",
@@ -38,7 +41,8 @@ Options is cli.Cli {
   missing as "--missing",
   max_raise as "--max-raise METRES",
   max_lower as "--max-lower METRES",
-  movable as "--movable FILE"
+  movable as "--movable FILE",
+  save_grade as "--save-grade FILE"
 }
 
 type Failure { exit_code: u8, message: Text }
@@ -59,8 +63,9 @@ fn read_grid(file: cli.File, content: Str = "an elevation in metres") -> Grid {
   }
 }
 
-// Returns the site to plan, and the lines that end its totals.
-fn read_site(options: Options) -> (Site, Text) {
+// Reads the site, and if that was asked for, balances it and saves its grade. Returns the site to
+// plan, and the lines that end its totals.
+fn prepare_site(options: Options) -> (Site, Text) {
   existing = read_grid(options.existing)
   proposed = read_grid(options.proposed)
   soil = Soil { bank: options.bank, loose: options.loose, compacted: options.compacted }
@@ -83,6 +88,10 @@ fn read_site(options: Options) -> (Site, Text) {
     }
   }
 
+  // Nothing refuses the run after this, and planning can take minutes, so a bad name is found
+  // first.
+  if options.save_grade is some(file) { save_grade(file, regrade.grade) }
+
   shift_lines = report.shift_lines(regrade)
   (regrade.site, shift_lines)
 }
@@ -92,6 +101,12 @@ fn refusal(e: SiteError) -> Failure {
   Failure { exit_code: bad_grids, message: "{e}{hint}" }
 }
 
+fn save_grade(file: cli.File, grade: Grid) {
+  io.save_or_print(file.path(), add => add(report.grid_csv(grade))) catch e {
+    fail Failure { exit_code: lost_output, message: "the grade wasn't saved: {e.unquoted()}" }
+  }
+}
+
 fn run(options: Options) {
   // A run succeeds only if the moves and the totals were both written, and no write was lost.
   claim if succeeds { io.with_stdout returned _ and Stderr.write returned :done }
@@ -99,7 +114,7 @@ fn run(options: Options) {
     io.with_stdout never failed and Stderr.write never returned :failed(_)
   }
 
-  (site, shift_lines) = read_site(options)
+  (site, shift_lines) = prepare_site(options)
   plan = Plan.new(site)
   io.with_stdout(add => {
     add(report.moves_header)

@@ -319,12 +319,68 @@ test "a bad limit is refused, and named" with scenarios {
 }
 
 test "an option for balancing is refused without a limit" with scenarios {
-  name = "--movable"
+  name = each("--movable", "--save-grade")
   with_grids(() => {
     expect_refusal(
       "slope flat {options} {name} even",
       2,
       "{name} needs --max-raise or --max-lower (see --help)",
     )
+  })
+}
+
+const saving = "--max-raise 0.5 --max-lower 0.5 --save-grade grade"
+
+test "the saved grade replaces an older one, and gives the same plan" with scenarios {
+  with_site("11,9", "10,10", () => {
+    scenarios.write_file("grade", "an older and longer file\n")
+    expect_balanced("{options} {saving}", lowered_moves, "Lowered the grade by 0.053 m.")
+    expect scenarios.read_file("grade") == "9.947,9.947\n"
+
+    again = run_command("existing grade {options}")
+    expect again.exit_code == 0 and again.stdout == header + lowered_moves
+    expect again.stderr.contains("haul away 0.097 loose")
+  })
+}
+
+test "the saved grade lacks only what the proposed grid did" with scenarios {
+  with_site("11,NA,10,10", "10,10,{each("NA", "", "-9999")},10", () => {
+    expect_balanced(
+      "{options} --missing skip --max-raise 1 --save-grade grade",
+      "haul,1,1,1,4,30.00,94680,52.600,65.750,47.340\nimport,,,1,4,,120,0.067,0.083,0.060\n",
+      "Left out 2 cells with a missing elevation.\nRaised the grade by 0.474 m.",
+    )
+    expect scenarios.read_file("grade") == "10.474,10.474,NA,10.474\n"
+  })
+}
+
+test "a refused run leaves the saved grade alone" with scenarios {
+  (exit_code, arguments) = each(
+    (1, "gap flat {options}"),
+    (1, "slope flat {options} --movable flat"),
+    (1, "peak flat --cell-size 1000000 --bank 1800 --loose 1440 --compacted 2000"),
+    (2, "slope flat {options} --movable absent"),
+  )
+  with_grids(() => {
+    scenarios.write_file("grade", "older\n")
+    expect run_command("{arguments} {saving}").exit_code == exit_code
+    expect scenarios.read_file("grade") == "older\n"
+  })
+}
+
+test "nothing is printed if the grade can't be saved" with scenarios {
+  with_grids(() => {
+    expect_refusal(
+      "slope flat {options} --max-lower 1 --save-grade absent/grade",
+      3,
+      "the grade wasn't saved: absent/grade: no such file or folder",
+    )
+  })
+}
+
+test "a crash or a failing disk leaves the older grade or the new one" with scenarios {
+  with_site("11,9", "10,10", () => {
+    scenarios.write_file("grade", "older\n")
+    scenarios.check_all_or_nothing("existing proposed {options} {saving}")
   })
 }

@@ -1,6 +1,6 @@
-// Words a plan: its moves as CSV, and its totals as a table.
+// Words a plan: its moves and its grade as CSV, and its totals as a table.
 import unicode
-import /cutfill { Move, Place, Plan, Quantity, Regrade, Site }
+import /cutfill { Grid, Move, Place, Plan, Quantity, Regrade, Site }
 
 pub const moves_header =
   "kind,from_row,from_column,to_row,to_column,distance_m,mass_kg,bank_m3,loose_m3,compacted_m3\n"
@@ -71,5 +71,16 @@ pub fn shift_lines(regrade: Regrade) -> Text {
   }
 
   if regrade.is_limited { text.add("A limit keeps the site from balancing.\n") }
+  text
+}
+
+// A missing elevation is `NA`, since a blank line could be taken for spacing.
+pub fn grid_csv(grid: Grid) -> Text {
+  var text = ""
+  for cell, elevation in grid.elevations {
+    text.add(if elevation is some(metres) { "{metres}" } else { "NA" })
+    text.push(if (cell + 1) % grid.shape.columns == 0 { '\n' } else { ',' })
+  }
+
   text
 }

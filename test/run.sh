@@ -29,6 +29,15 @@ expect_text err 'The site is short: bring in 13.889 loose'
 expect_exit 2 "$PROGRAM" existing.csv missing.csv "$@"
 expect_text err 'no such file or folder'
 
+# The program's limits have to let it write just this file, and give it its own exit code.
+expect_exit 0 "$PROGRAM" existing.csv proposed.csv "$@" --max-lower 1 --save-grade grade.csv
+expect_text grade.csv '9.947,9.947'
+for name in absent/grade.csv existing.csv/grade.csv .; do
+  expect_exit 3 "$PROGRAM" existing.csv proposed.csv "$@" --max-lower 1 --save-grade "$name"
+  expect_text err "the grade wasn't saved"
+  [ ! -s out ] || { echo "moves were printed though $name wasn't saved"; exit 1; }
+done
+
 # A full disk mustn't leave part of a plan that looks like all of it.
 if [ -w /dev/full ]; then
   expect_exit 3 sh -c '"$@" > /dev/full' sh "$PROGRAM" existing.csv proposed.csv "$@"
