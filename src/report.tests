@@ -174,3 +174,97 @@ test "the printed moves bring the site to grade, and every printed number agrees
     }
   })
 }
+
+fn Job.shifted(self, marks: [Int?], shift: Int) -> Job {
+  proposed = List<Int?>.filled_by(marks.size, cell => {
+    @proposed[cell].map(mm => if marks[cell] == 0 { mm } else { mm + shift })
+  })
+
+  Job { ..self, proposed }
+}
+
+// The micrograms to bring in or haul away.
+fn Job.imbalance(self) -> Int {
+  surpluses = List.filled_by(@existing.size, cell => {
+    @weigh(@existing[cell], @proposed[cell], @bank)
+      - @weigh(@proposed[cell], @existing[cell], @compacted)
+  })
+
+  surpluses.sum().abs()
+}
+
+type Reach = Int where 0 <= it <= 60
+
+test "the best shift is told, saved and planned, and the saved grade gives the same plan" (
+  rows: Side,
+  columns: Side,
+  width: Width,
+  bank: Density,
+  compacted: Density,
+  max_raise: Reach,
+  max_lower: Reach,
+  seed: u32,
+) with scenarios {
+  var rng = random.new(seed)
+  loose = rng.between(1, min(bank, compacted))
+  cells = rows * columns
+  elevations = List<Int?>.filled_by(2 * cells, _ => {
+    if rng.chance(0.05) { none } else { rng.between(-30, 30) }
+  })
+
+  marks = List<Int?>.filled_by(cells, _ => if rng.chance(0.7) { 1000 } else { 0 })
+  job = Job {
+    columns,
+    width,
+    bank,
+    loose,
+    compacted,
+    existing: elevations[..cells],
+    proposed: elevations[cells..],
+  }
+
+  var can_move = false
+  for cell, mark in marks {
+    if mark != 0 and job.existing[cell] is not none and job.proposed[cell] is not none {
+      can_move = true
+    }
+  }
+
+  var ranked = List<(Int, Int, Int)>()
+  for shift in -max_lower..=max_raise {
+    ranked.push((job.shifted(marks, shift).imbalance(), shift.abs(), shift))
+  }
+
+  (least, distance, best) = ranked.sorted()[0]
+  var last_lines = match best.sign() {
+    1 => "Raised the grade by {Thousandths.units(distance)} m.\n"
+    -1 => "Lowered the grade by {Thousandths.units(distance)} m.\n"
+    else => "Kept the grade as proposed.\n"
+  }
+
+  if [-max_lower - 1, max_raise + 1].any(shift => job.shifted(marks, shift).imbalance() < least) {
+    last_lines.add("A limit keeps the site from balancing.\n")
+  }
+
+  scenarios.run(main.main, autostart: false, () => {
+    scenarios.write_file("existing", job.csv_of(job.existing))
+    scenarios.write_file("proposed", job.csv_of(job.proposed))
+    scenarios.write_file("movable", job.csv_of(marks))
+    soil = "--bank {bank} --loose {loose} --compacted {compacted}"
+    options = "--cell-size {Thousandths.units(width)} {soil} --missing skip"
+    limits = "--max-raise {Thousandths.units(max_raise)} --max-lower {Thousandths.units(max_lower)}"
+    result =
+      run_command("existing proposed {options} {limits} --movable movable --save-grade grade")
+
+    if not can_move {
+      expect result.exit_code == 1 and result.stdout == "" and scenarios.read_file("grade") is none
+    } else {
+      graded = job.shifted(marks, best)
+      expect scenarios.read_file("grade") == job.csv_of(graded.proposed)
+
+      again = run_command("existing grade {options}")
+      graded.expect_report(again.stdout, again.stderr)
+      expect result == CommandResult { stdout: again.stdout, stderr: again.stderr + last_lines }
+    }
+  })
+}
