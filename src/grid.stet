@@ -113,8 +113,25 @@ pub fn Grid.of_rows(rows: [List<Metres?>]) -> Grid fails GridError {
   Grid { shape: Shape { rows: rows.size, columns }, elevations }
 }
 
+// Whether `after` is that many millimetres above `before`, or both are missing.
+internal spec fn is_shifted(before: Metres?, after: Metres?, millimetres: Int) -> Bool {
+  match before {
+    some(metres) => after is some(shifted) and shifted.units == metres.units + millimetres
+    none => after is none
+  }
+}
+
 // Adds `shift` to the elevation of each movable cell that has one.
 internal fn Grid.shifted(self, is_movable: [Bool], shift: Metres) -> Grid {
+  claim result.shape == @shape
+  claim every cell in 0..@elevations.size {
+    is_shifted(
+      @elevations[cell],
+      result.elevations[cell],
+      if is_movable[cell] { shift.units } else { 0 },
+    )
+  }
+
   var elevations = copy @elevations
   for cell, elevation in @elevations {
     if is_movable[cell] and elevation is some(metres) { elevations[cell] = metres + shift }
@@ -123,7 +140,7 @@ internal fn Grid.shifted(self, is_movable: [Bool], shift: Metres) -> Grid {
   Grid { shape: @shape, elevations }
 }
 
-spec fn is_all_ground(elevations: [Metres?]) -> Bool {
+internal spec fn is_all_ground(elevations: [Metres?]) -> Bool {
   every elevation in elevations {
     if elevation is some(metres) { -900 <= metres <= 9000 }
   }

@@ -1,8 +1,8 @@
 // Raises or lowers a proposed grade until the site balances, or as near as it may.
-import ./grid { Grid, Metres, Position, Shape }
-import ./shift { Cell, Choice, Limits, best_shift }
+import ./grid { Grid, Metres, Position, Shape, is_all_ground, is_shifted }
+import ./shift { Cell, Choice, Limits, best_shift, is_best, is_held_back, surplus }
 import ./site { CellSize, Missing, Site, SiteError, check_site }
-import ./soil { Soil }
+import ./soil { Micrograms, Soil }
 
 // Made by `Regrade.new`.
 pub type Regrade {
@@ -28,6 +28,23 @@ pub MovableError is Shown {
   }
 }
 
+spec fn may_move(movable: Grid?, cell: Int) -> Bool {
+  match movable {
+    some(grid) => 0 <= cell < grid.elevations.size and grid.elevations[cell] == 1
+    none => true
+  }
+}
+
+spec fn cells_of(existing: Grid, proposed: Grid, movable: Grid?) -> [Cell] {
+  range_list(0, min(existing.elevations.size, proposed.elevations.size)).map(at => {
+    Cell {
+      existing: existing.elevations[at],
+      proposed: proposed.elevations[at],
+      is_movable: may_move(movable, at),
+    }
+  })
+}
+
 // Shifts the grade by the whole millimetres that leave the least mass to bring in or haul away. It
 // stays within `limits`, and raises no cell to above 9000 m and lowers none to below -900 m.
 //
@@ -41,6 +58,49 @@ pub fn Regrade.new(
   missing: Missing = :refuse,
   movable: Grid? = none,
 ) -> Regrade fails SiteError | MovableError {
+  spec given = cells_of(existing, proposed, movable)
+
+  claim if succeeds { is_best(given, soil, limits, result.shift.units) }
+  claim if succeeds {
+    result.is_limited == is_held_back(given, soil, limits, result.shift.units)
+  }
+
+  // What those two weigh is the surplus or the shortage that `Plan.new` will find in the site.
+  claim if succeeds {
+    result.site.cut.sum() - result.site.fill.sum()
+      == surplus(given, soil, result.shift.units) * (cell_size.units * cell_size.units)
+  }
+
+  // A fixed cell's grade never changes, and all the movable ones shift alike, within the limits.
+  claim if succeeds { -limits.max_lower <= result.shift <= limits.max_raise }
+  claim if succeeds {
+    result.grade.shape == proposed.shape and every cell in 0..proposed.elevations.size {
+      is_shifted(
+        proposed.elevations[cell],
+        result.grade.elevations[cell],
+        if may_move(movable, cell) { result.shift.units } else { 0 },
+      )
+    }
+  }
+
+  // No ground is shifted to where it would be read back from CSV as a missing elevation.
+  claim if succeeds and is_all_ground(proposed.elevations) {
+    is_all_ground(result.grade.elevations)
+  }
+
+  // The site is the one that a caller would get by proposing that grade.
+  claim if succeeds {
+    result.site == Site.new(existing, result.grade, cell_size, soil, missing)
+  }
+
+  // No cell is taken to be fixed on a guess.
+  claim if succeeds and movable is some(grid) {
+    grid.shape == proposed.shape and every mark in grid.elevations { mark == 0 or mark == 1 }
+  }
+
+  claim never panics
+  claim terminates
+
   _ = check_site(existing, proposed, soil, missing)
   is_movable = match movable {
     some(grid) => movable_cells(grid, existing.shape)
@@ -55,15 +115,25 @@ pub fn Regrade.new(
     }
   })
 
-  if not cells.any(
-    cell => cell.is_movable and cell.existing is not none and cell.proposed is not none
-  ) {
-    fail MovableError.nothing_to_move
-  }
+  if not cells.any(cell => cell.can_balance()) { fail MovableError.nothing_to_move }
 
+  prove cells == given
   Choice { shift, is_limited } = best_shift(cells, soil, limits)
   grade = proposed.shifted(is_movable, shift)
   site = Site.new(existing, grade, cell_size, soil, missing)
+  prove every at in 0..cells.size {
+    site.cut[at] - site.fill[at]
+      == cells[at].surplus(soil, shift.units) * (cell_size.units * cell_size.units)
+  }
+
+  proof surplus_by_cells(
+    cells,
+    soil,
+    shift.units,
+    site.cut,
+    site.fill,
+    cell_size.units * cell_size.units,
+  )
   Regrade { shift, is_limited, grade, site }
 }
 
@@ -74,4 +144,23 @@ fn movable_cells(movable: Grid, shape: Shape) -> List<Bool> fails MovableError {
   }
 
   movable.elevations.map(mark => mark == 1)
+}
+
+// If each cell's surplus is its cut less its fill, then so is the site's.
+proof fn surplus_by_cells(
+  cells: [Cell],
+  soil: Soil,
+  shift: Int,
+  cut: [Micrograms],
+  fill: [Micrograms],
+  area: Int,
+) {
+  require cut.size == cells.size and fill.size == cells.size
+  require every at in 0..cells.size { cut[at] - fill[at] == cells[at].surplus(soil, shift) * area }
+  claim cut.sum() - fill.sum() == surplus(cells, soil, shift) * area
+
+  last = cells.size - 1
+  if last >= 0 {
+    surplus_by_cells(cells[..last], soil, shift, cut[..last], fill[..last], area)
+  }
 }

@@ -1,0 +1,86 @@
+// The lemmas that show why the search in shift.stet finds the best shift.
+part of shift
+
+// Raising the grade always leaves less surplus, or more shortage.
+proof fn surplus_falls(cells: [Cell], soil: Soil, lower: Int, higher: Int) {
+  require lower < higher
+  claim surplus(cells, soil, lower) >= surplus(cells, soil, higher)
+  claim if cells.any(cell => cell.can_balance()) {
+    surplus(cells, soil, lower) > surplus(cells, soil, higher)
+  }
+
+  if cells.last() is some(last) {
+    surplus_falls(cells[..cells.size - 1], soil, lower, higher)
+    prove last.surplus(soil, lower) >= last.surplus(soil, higher)
+    prove if last.can_balance() { last.surplus(soil, lower) > last.surplus(soil, higher) }
+  }
+}
+
+// So a shift that's preferred to the allowed ones beside it is the best of all.
+proof fn best_of_neighbours_is_best(
+  cells: [Cell],
+  soil: Soil,
+  limits: Limits,
+  lowest: Int,
+  highest: Int,
+  shift: Int,
+) {
+  require cells.any(cell => cell.can_balance())
+  require every other: i128 {
+    is_allowed(cells, limits, other) == (lowest <= other <= highest)
+  }
+
+  require Int.min_value() <= lowest <= shift <= highest <= Int.max_value()
+  require shift == lowest or prefers_next(cells, soil, shift - 1)
+  require shift == highest or not prefers_next(cells, soil, shift)
+  claim is_best(cells, soil, limits, shift)
+  claim is_held_back(cells, soil, limits, shift)
+    == (pair_surplus(cells, soil, shift) > 0 or pair_surplus(cells, soil, shift - 1) < 0)
+
+  surplus_falls(cells, soil, shift - 1, shift)
+  surplus_falls(cells, soil, shift, shift + 1)
+  prove every other: i128 {
+    if other > shift + 1 {
+      surplus(cells, soil, other) < surplus(cells, soil, shift + 1)
+    }
+  } by {
+    if other > shift + 1 { surplus_falls(cells, soil, shift + 1, other) }
+  }
+
+  prove every other: i128 {
+    if other < shift - 1 {
+      surplus(cells, soil, other) > surplus(cells, soil, shift - 1)
+    }
+  } by {
+    if other < shift - 1 { surplus_falls(cells, soil, other, shift - 1) }
+  }
+
+  prove if pair_surplus(cells, soil, shift) > 0 {
+    not is_allowed(cells, limits, shift + 1)
+      and imbalance(cells, soil, shift + 1) < imbalance(cells, soil, shift)
+  }
+
+  prove if pair_surplus(cells, soil, shift - 1) < 0 {
+    not is_allowed(cells, limits, shift - 1)
+      and imbalance(cells, soil, shift - 1) < imbalance(cells, soil, shift)
+  }
+}
+
+// The depths can be added up before they're weighed.
+proof fn surplus_by_depths(cells: [Cell], soil: Soil, shift: Int) {
+  claim surplus(cells, soil, shift)
+    == cut_depth(cells, shift) * soil.bank - fill_depth(cells, shift) * soil.compacted
+
+  if cells.size > 0 { surplus_by_depths(cells[..cells.size - 1], soil, shift) }
+}
+
+// Two products compare as their quotients by `x * y` do, and then as their remainders do.
+proof fn compare_products(a: Int, x: Int, b: Int, y: Int) {
+  require a >= 0 and b >= 0 and x >= 1 and y >= 1
+  claim (a * x > b * y) == (a / y > b / x or (a / y == b / x and a % y * x > b % x * y))
+
+  prove a * x == a / y * (x * y) + a % y * x and 0 <= a % y * x < x * y
+  prove b * y == b / x * (x * y) + b % x * y and 0 <= b % x * y < x * y
+  prove if a / y > b / x { a / y * (x * y) >= b / x * (x * y) + x * y }
+  prove if a / y < b / x { a / y * (x * y) + x * y <= b / x * (x * y) }
+}
