@@ -114,6 +114,14 @@ fn run(options: Options) {
     io.with_stdout never failed and Stderr.write never returned :failed(_)
   }
 
+  // Only a site that was accepted has its grade saved, and if that fails, nothing is printed.
+  claim before io.save_or_print(_, _) { Regrade.new returned _ }
+  claim if io.save_or_print failed {
+    fails and Plan.new never called and Stderr.write never called
+  }
+
+  claim if succeeds and options.save_grade is not none { io.save_or_print returned _ }
+
   (site, shift_lines) = prepare_site(options)
   plan = Plan.new(site)
   io.with_stdout(add => {
