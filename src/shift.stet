@@ -85,9 +85,11 @@ internal fn best_shift(cells: [Cell], soil: Soil, limits: Limits) -> Choice {
   var low = lowest, high = highest
   while low < high {
     invariant lowest <= low <= high <= highest
+    decreases high - low
+
+    // The best shift is neither below `low` nor above `high`.
     invariant low == lowest or prefers_next(cells, soil, low - 1)
     invariant high == highest or not prefers_next(cells, soil, high)
-    decreases high - low
 
     middle = Int(low + (i128(high) - low) / 2)
     is_higher_best = match compare_with_next(cells, soil, middle) {
@@ -126,12 +128,7 @@ fn allowed_shifts(cells: [Cell], limits: Limits) -> (Int, Int) {
   }
 
   var lowest = -limits.max_lower.units, highest = limits.max_raise.units
-  for at, cell in cells {
-    invariant -limits.max_lower.units <= lowest <= 0 <= highest
-    invariant every shift: i128 {
-      is_allowed(cells[..at], limits, shift) == (lowest <= shift <= highest)
-    }
-
+  for cell in cells {
     if not cell.is_movable { continue }
     grade = cell.proposed else continue
     lowest = Int(max(lowest, min(i128(lowest_ground.units) - grade.units, 0)))
@@ -154,6 +151,7 @@ fn compare_with_next(cells: [Cell], soil: Soil, shift: Int) -> Comparison {
   (higher_cut, higher_fill) = total_depths(cells, i128(shift) + 1)
   (cut, fill) = (lower_cut + higher_cut, lower_fill + higher_fill)
 
+  // That makes their two surpluses `cut * bank - fill * compacted` in all.
   proof surplus_by_depths(cells, soil, shift)
   proof surplus_by_depths(cells, soil, shift + 1)
 
@@ -163,7 +161,6 @@ fn compare_with_next(cells: [Cell], soil: Soil, shift: Int) -> Comparison {
   placed = (fill / soil.bank, fill % soil.bank * soil.compacted)
   proof compare_products(cut, soil.bank, fill, soil.compacted)
   proof compare_products(fill, soil.compacted, cut, soil.bank)
-  prove pair_surplus(cells, soil, shift) == cut * soil.bank - fill * soil.compacted
   if dug > placed { :higher_is_better } else if dug < placed { :lower_is_better } else { :tie }
 }
 

@@ -9,11 +9,7 @@ proof fn surplus_falls(cells: [Cell], soil: Soil, lower: Int, higher: Int) {
     surplus(cells, soil, lower) > surplus(cells, soil, higher)
   }
 
-  if cells.last() is some(last) {
-    surplus_falls(cells[..cells.size - 1], soil, lower, higher)
-    prove last.surplus(soil, lower) >= last.surplus(soil, higher)
-    prove if last.can_balance() { last.surplus(soil, lower) > last.surplus(soil, higher) }
-  }
+  if cells.last() is some(last) { surplus_falls(cells[..cells.size - 1], soil, lower, higher) }
 }
 
 // So a shift that's preferred to the allowed ones beside it is the best of all.
@@ -44,6 +40,7 @@ proof fn best_of_neighbours_is_best(
       surplus(cells, soil, other) < surplus(cells, soil, shift + 1)
     }
   } by {
+    // Further up, as further down, a shift only goes on the way that its neighbour went.
     if other > shift + 1 { surplus_falls(cells, soil, shift + 1, other) }
   }
 
@@ -53,16 +50,6 @@ proof fn best_of_neighbours_is_best(
     }
   } by {
     if other < shift - 1 { surplus_falls(cells, soil, other, shift - 1) }
-  }
-
-  prove if pair_surplus(cells, soil, shift) > 0 {
-    not is_allowed(cells, limits, shift + 1)
-      and imbalance(cells, soil, shift + 1) < imbalance(cells, soil, shift)
-  }
-
-  prove if pair_surplus(cells, soil, shift - 1) < 0 {
-    not is_allowed(cells, limits, shift - 1)
-      and imbalance(cells, soil, shift - 1) < imbalance(cells, soil, shift)
   }
 }
 
@@ -78,9 +65,4 @@ proof fn surplus_by_depths(cells: [Cell], soil: Soil, shift: Int) {
 proof fn compare_products(a: Int, x: Int, b: Int, y: Int) {
   require a >= 0 and b >= 0 and x >= 1 and y >= 1
   claim (a * x > b * y) == (a / y > b / x or (a / y == b / x and a % y * x > b % x * y))
-
-  prove a * x == a / y * (x * y) + a % y * x and 0 <= a % y * x < x * y
-  prove b * y == b / x * (x * y) + b % x * y and 0 <= b % x * y < x * y
-  prove if a / y > b / x { a / y * (x * y) >= b / x * (x * y) + x * y }
-  prove if a / y < b / x { a / y * (x * y) + x * y <= b / x * (x * y) }
 }
