@@ -2,7 +2,8 @@
 
 A Stet library, and a small command, that plans the soil moves that grade a building site. It
 compares grids of existing and proposed elevations, says which cells send soil to which, and gives
-each move as a mass and as bank, loose and compacted volumes.
+each move as a mass and as bank, loose and compacted volumes. It can also raise or lower the
+grade until the site balances.
 
 ## The command
 
@@ -42,7 +43,8 @@ each move as a mass and as bank, loose and compacted volumes.
 - **Hauls** are straight lines between cells' centres. Mass times distance, over the whole site, is
   within 3% of the least possible.
 - **The exit code** is 1 for a bad grid, 2 for a bad option or an unreadable file, and 3 if the
-  moves or the totals couldn't all be written. It's 141 if the moves' reader leaves, as `head` does.
+  moves, the totals or the saved grade couldn't all be written. It's 141 if the moves' reader
+  leaves, as `head` does.
 
 The time depends on the ground. These are rough figures, for sites that nearly balance:
 
@@ -52,6 +54,44 @@ The time depends on the ground. These are rough figures, for sites that nearly b
 | Rolling, or a terrace | 3 s | a minute |
 | A road along a hillside, 10 cells wide | | 5 s |
 | Scattered at random, or furrows one cell wide | 5 to 12 s | 7 minutes or more |
+
+## Balancing a site
+
+Give a limit, and the grade is shifted to leave the least mass to bring in or haul away. Here the
+first column is a road, which stays put:
+
+    $ tmp/main example/existing.csv example/proposed.csv \
+        --cell-size 10 --bank 1800 --loose 1440 --compacted 2000 \
+        --max-raise 0.5 --max-lower 0.5 --movable example/movable.csv \
+        --save-grade tmp/grade.csv > tmp/moves.csv
+                 mass kg  bank m³  loose m³  compacted m³
+    dug           492840  273.800   342.250       246.420
+    brought in         0    0.000     0.000         0.000
+    placed        492400  273.556   341.944       246.200
+    hauled away      440    0.244     0.306         0.220
+
+    The site has a surplus: haul away 0.306 loose m³.
+    The average haul within the site is 20.82 m.
+    Lowered the grade by 0.046 m.
+    $ cat tmp/grade.csv
+    100.000,99.954,99.954
+    100.000,99.954,99.954
+    100.000,99.954,99.954
+
+- **`--max-raise` and `--max-lower`** are in metres, to the millimetre. Either turns balancing on, and
+  one that's left out is 0. The other two options need one of them.
+- **The shift** is a whole number of millimetres, and the same for every movable cell. It raises none
+  to above 9000 m, and lowers none to below -900 m. Of two that tie, the one nearer 0 is taken. If one
+  that isn't allowed would leave less, the last line is `A limit keeps the site from balancing.`
+- **`--movable`** is a grid of the same shape, with 1 where the grade may move and 0 where it's fixed.
+  Without it, every cell may move. It's refused if it holds anything else, or if it has no movable
+  cell that isn't skipped.
+- **`--save-grade`** writes the grade that was planned, with `NA` where the proposed elevation is
+  missing. It replaces any file of that name, unless the run is refused. If it can't be written, no
+  moves or totals are printed.
+
+Balancing adds about a second on a million cells, however wide the limits. The times above then go by
+the ground at the shifted grade.
 
 ## The library
 
@@ -78,6 +118,23 @@ fn main() {
 `move.distance` and `plan.average_haul()` are in metres, on the site that was planned. Neither takes
 a site, and only `Plan.new` can make a plan or a move, which callers can read but not change.
 
+To balance a site, get it from `Regrade.new`, which also takes `missing:` and a `movable:` grid:
+
+```stet
+import local/cutfill { Grid, Limits, Plan, Regrade, Soil }
+
+fn main() {
+  clay = Soil { bank: 1800, loose: 1440, compacted: 2000 }
+  limits = Limits { max_raise: 0.5, max_lower: 0.5 }
+  regrade = Regrade.new(Grid.from_csv("11,9"), Grid.from_csv("10,10"), 10, clay, limits)
+  Console.print("Shifted by {regrade.shift} m.")  // -0.053, and regrade.grade is the new grid.
+  if regrade.is_limited { Console.print("A limit keeps the site from balancing.") }
+
+  plan = Plan.new(regrade.site)
+  Console.print("That leaves {plan.exported.loose} m³ to haul away.")
+}
+```
+
 ## What's proved
 
 Grids and sites:
@@ -93,6 +150,18 @@ Grids and sites:
 - Each cell's cut weighs what lies above its proposed elevation at bank density, and its fill weighs
   what's lacking at compacted density. No cell has both.
 - A skipped cell is neither cut nor filled, and is counted once.
+
+Every grade that `Regrade.new` returns:
+
+- Its shift is allowed, no allowed shift leaves less mass to bring in or haul away, and any other that
+  leaves as little is further from 0.
+- It's said to be limited just when a shift that isn't allowed would leave less.
+- A fixed cell's grade doesn't change, and every movable one's changes by the shift, which is within
+  your limits. A missing elevation stays missing, and a grade that was within -900 m to 9000 m stays so.
+- Its site is the one that `Site.new` makes of the shifted grade.
+- Its movable grid, if it has one, is of the site's shape and holds only 1s and 0s.
+
+`Regrade.new` always ends, and never panics. That it refuses only what it should is only tested.
 
 Every plan that `Plan.new` returns:
 
@@ -113,6 +182,8 @@ Distances, for calls that return:
 The command:
 
 - Its run fails if writing the moves or the totals does. The exit code for that is only tested.
+- It saves a grade only once `Regrade.new` has accepted the site. If saving fails, the run fails and
+  plans nothing, and a run that was asked to save one doesn't succeed without doing so.
 
 The other proofs start at rows of elevations, and stop at the values that the library returns. None
 covers the rest of reading CSV, the search for short hauls or what the command prints. They assume that memory
@@ -137,5 +208,10 @@ doesn't run out.
   cells count as missing.
 - **All that the command prints.** Each move, volume, distance and total is read back and checked, on
   generated sites of up to 5 by 5, and on one of a million cells.
+- **That planning the saved grade gives the same moves and masses.** That's compared on generated sites
+  of up to 5 by 5, along with the file's text and the lines about the shift, and test/balance.sh
+  compares it on a million cells. That script also allows balancing to add 10 s.
+- That the limit on mass applies to the shifted grade alone, and that a crash leaves the older saved
+  grade or the new one.
 - That the limit on mass is 9 trillion tonnes, and that rounding leaves the average haul between the
   shortest and the longest.
