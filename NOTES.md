@@ -1,7 +1,13 @@
 # Notes
 
 ## Open questions
-None.
+1. What should `--grade-decimals` do with a grade that needs more decimals, such as 9.947 m with 2?
+   The ticket doesn't say, and each of its cases fits. For now the run is refused. Rounding the file
+   would have the surveyor stake a grade that the moves don't make (rule 12), and could change a fixed
+   cell or pass a limit (rule 11). The best shift is seldom whole centimetres, so this will be common,
+   and takes a second run with a limit that is. Should the option instead allow only shifts of whole
+   centimetres or decimetres? That would change the moves, and could leave more soil to bring in or
+   haul away than rule 10 now allows. A proposed grid with finer levels would still need an answer.
 
 ## Rules that must always hold
 1. No soil appears or vanishes: what's dug plus what's brought in weighs exactly as much as what's
@@ -20,6 +26,7 @@ None.
 10. No allowed shift leaves less soil to bring in or haul away than the one that I'm given.
 11. A fixed cell's grade never changes, and all the movable ones shift alike, within my limits.
 12. Planning the saved grade, without balancing, gives the same moves and masses.
+13. Every elevation in the saved grade has exactly the decimals that I asked for.
 
 ## Other rules
 - A trip on or off the site counts the same for every cell, so only hauls within the site are
@@ -49,3 +56,6 @@ None.
   is refused even with `--missing skip`.
 - The grade is saved before the hauls are planned, and stays saved if the moves can't be written. It
   may replace one of the run's own grids.
+- `--grade-decimals` never rounds, and plays no part in choosing the shift. If any elevation of the
+  shifted grade needs more decimals, even in a fixed or a skipped cell, the run is refused with exit
+  code 1. The message gives the shift and the first such cell.
