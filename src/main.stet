@@ -6,7 +6,7 @@ import /cutfill {
   CellSize, Density, Grid, GridError, Limit, Limits, Missing, MovableError, Plan, Regrade, Site,
   SiteError, Soil,
 }
-import ./report
+import ./report { Decimals }
 
 // Plans the soil moves that grade a site. EXISTING and PROPOSED are CSV grids of elevations in
 // metres. The moves go to standard output as CSV, and the totals to standard error. With
@@ -23,13 +23,15 @@ data Options {
   max_lower: Limit?,           // balance the site, lowering the grade by at most this
   movable: cli.File?,          // a grid with 1 where the grade may move, and 0 where it's fixed
   save_grade: cli.File?,       // where to write the grade that was planned
+  grade_decimals: Decimals?,   // its decimals, 3 by default; a grade that needs more is refused
 }
   where loose <= bank, "--loose is greater than --bank",
     loose <= compacted, "--loose is greater than --compacted",
     movable is none or max_raise is not none or max_lower is not none,
     "--movable needs --max-raise or --max-lower",
     save_grade is none or max_raise is not none or max_lower is not none,
-    "--save-grade needs --max-raise or --max-lower"
+    "--save-grade needs --max-raise or --max-lower",
+    grade_decimals is none or save_grade is not none, "--grade-decimals needs --save-grade"
 
 Options is cli.Cli {
   existing as "EXISTING",
@@ -42,7 +44,8 @@ Options is cli.Cli {
   max_raise as "--max-raise METRES",
   max_lower as "--max-lower METRES",
   movable as "--movable FILE",
-  save_grade as "--save-grade FILE"
+  save_grade as "--save-grade FILE",
+  grade_decimals as "--grade-decimals N"
 }
 
 type Failure { exit_code: u8, message: Text }
@@ -88,9 +91,9 @@ fn prepare_site(options: Options) -> (Site, Text) {
     }
   }
 
-  // Nothing refuses the run after this, and planning can take minutes, so a bad name is found
-  // first.
-  if options.save_grade is some(file) { save_grade(file, regrade.grade) }
+  // Nothing refuses the run once the grade is saved, and planning can take minutes, so a bad name
+  // is found first.
+  if options.save_grade is some(file) { save_grade(file, regrade, options.grade_decimals else 3) }
 
   shift_lines = report.shift_lines(regrade)
   (regrade.site, shift_lines)
@@ -101,8 +104,18 @@ fn refusal(e: SiteError) -> Failure {
   Failure { exit_code: bad_grids, message: "{e}{hint}" }
 }
 
-fn save_grade(file: cli.File, grade: Grid) {
-  io.save_or_print(file.path(), add => add(report.grid_csv(grade))) catch e {
+// Refuses to round, since the surveyor would then stake a grade that the moves don't make.
+fn save_grade(file: cli.File, regrade: Regrade, decimals: Decimals) {
+  if report.first_too_fine(regrade.grade, decimals) is some((metres, position)) {
+    fail Failure {
+      exit_code: bad_grids,
+      message: "after a shift of {regrade.shift} m, the grade at {position} is {metres} m, "
+        + "and --grade-decimals {decimals} would change it "
+        + "(use more decimals, or levels and a limit that fit)",
+    }
+  }
+
+  io.save_or_print(file.path(), add => add(report.grid_csv(regrade.grade, decimals))) catch e {
     fail Failure { exit_code: lost_output, message: "the grade wasn't saved: {e.unquoted()}" }
   }
 }

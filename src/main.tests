@@ -384,3 +384,128 @@ test "a crash or a failing disk leaves the older grade or the new one" with scen
     scenarios.check_all_or_nothing("existing proposed {options} {saving}")
   })
 }
+
+test "the grade is saved to the centimetre" with scenarios {
+  with_site("12,10.1,10", "10,10,10", () => {
+    scenarios.write_file("movable", "0,1,1\n")
+    expect_balanced(
+      "{options} --max-raise 2 --movable movable --save-grade grade --grade-decimals 2",
+      "haul,1,1,1,2,10.00,170000,94.444,118.056,85.000\n"
+        + "haul,1,1,1,3,20.00,190000,105.556,131.944,95.000\n",
+      "Raised the grade by 0.950 m.",
+    )
+    expect scenarios.read_file("grade") == "10.00,10.95,10.95\n"
+  })
+}
+
+const even_soil = "--cell-size 10 --bank 2000 --loose 1600 --compacted 2000"
+
+test "the grade is saved to the decimetre" with scenarios {
+  with_site("11,10", "10,10", () => {
+    expect_balanced(
+      "{even_soil} --max-raise 1 --save-grade grade --grade-decimals 1",
+      "haul,1,1,1,2,10.00,100000,50.000,62.500,50.000\n",
+      "Raised the grade by 0.500 m.",
+    )
+    expect scenarios.read_file("grade") == "10.5,10.5\n"
+  })
+}
+
+test "three decimals are the same as leaving the option out" with scenarios {
+  with_site("11,9", "10,10", () => {
+    asked = run_command("existing proposed {options} {saving} --grade-decimals 3")
+    expect asked.exit_code == 0 and asked.stdout == header + lowered_moves
+    expect asked.stderr.ends_with("Lowered the grade by 0.053 m.\n")
+    expect scenarios.read_file("grade") == "9.947,9.947\n"
+    expect asked == run_command("existing proposed {options} {saving}")
+  })
+}
+
+test "a saved elevation has a digit before its point, and zero has no sign" with scenarios {
+  with_site("-0.3,1\n0,-1.45", "-0.25,NA\n0.25,-1", () => {
+    expect_balanced(
+      "{even_soil} --missing skip --max-lower 1 --save-grade grade --grade-decimals 2",
+      "haul,1,1,2,2,14.14,40000,20.000,25.000,20.000\n",
+      "Lowered the grade by 0.250 m.",
+    )
+    expect scenarios.read_file("grade") == "-0.50,NA\n0.00,-1.25\n"
+  })
+}
+
+test "the limits of ground, and a negative zero, are saved with each number of decimals"
+    with scenarios {
+  (decimals, saved) = each(
+    (1, "-900.0,9000.0,0.0,0.0,-0.1\n"),
+    (2, "-900.00,9000.00,0.00,0.00,-0.10\n"),
+    (3, "-900.000,9000.000,0.000,0.000,-0.100\n"),
+  )
+  with_site("0,0,0,0,0", "-900,9000,-0,-0.0004,-0.1", () => {
+    result = run_command("existing proposed {options} {saving} --grade-decimals {decimals}")
+    expect result.exit_code == 0 and scenarios.read_file("grade") == saved
+  })
+}
+
+test "a limit in whole centimetres gives a grade that can be saved in them" with scenarios {
+  with_site("11,9", "10,10", () => {
+    expect_balanced(
+      "{options} --max-lower 0.02 --save-grade grade --grade-decimals 2",
+      "haul,1,1,1,2,10.00,183600,102.000,127.500,91.800\nimport,,,1,2,,12400,6.889,8.611,6.200\n",
+      "Lowered the grade by 0.020 m.\n{limited}",
+    )
+    expect scenarios.read_file("grade") == "9.98,9.98\n"
+  })
+}
+
+test "a shift may be finer than the decimals, if the shifted grade isn't" with scenarios {
+  with_site("11,9", "10.003,10.003", () => {
+    expect_balanced(
+      "{even_soil} {saving} --grade-decimals 1",
+      "haul,1,1,1,2,10.00,200000,100.000,125.000,100.000\n",
+      "Lowered the grade by 0.003 m.",
+    )
+    expect scenarios.read_file("grade") == "10.0,10.0\n"
+  })
+}
+
+test "a grade that would have to be rounded is refused, and the older one is kept" with scenarios {
+  (existing, proposed, decimals, shift, column, metres) = each(
+    ("11,9,10", "10,10,10", 2, "-0.053", 1, "9.947"),         // The best shift is too fine.
+    ("10,10,10", "10.5,10.55,10", 1, "-0.500", 2, "10.050"),  // So is a movable cell,
+    ("10,10,10.25", "10,10,10.25", 1, "0.000", 3, "10.250"),  // a fixed one,
+    ("10,NA,10", "10,-0.004,10", 2, "0.000", 2, "-0.004"),    // or a skipped one.
+  )
+  with_site(existing, proposed, () => {
+    scenarios.write_file("movable", "1,1,0\n")
+    scenarios.write_file("grade", "older\n")
+    expect_refusal(
+      "existing proposed {options} {saving} --missing skip --movable movable "
+        + "--grade-decimals {decimals}",
+      1,
+      "after a shift of {shift} m, the grade at row 1, column {column} is {metres} m, and "
+        + "--grade-decimals {decimals} would change it "
+        + "(use more decimals, or levels and a limit that fit)",
+    )
+    expect scenarios.read_file("grade") == "older\n"
+  })
+}
+
+test "a bad number of decimals is refused, and nothing is saved" with scenarios {
+  decimals = each("0", "4", "-1", "1.5", "two")
+  with_site("11,9", "10,10", () => {
+    result = run_command(
+      "existing proposed {options} --max-lower 0.02 --save-grade grade --grade-decimals {decimals}"
+    )
+    expect result.exit_code == 2 and result.stdout == "" and scenarios.read_file("grade") is none
+    expect result.stderr.lines()[0].contains("--grade-decimals")
+  })
+}
+
+test "decimals are refused without a grade to save" with scenarios {
+  with_site("11,9", "10,10", () => {
+    expect_refusal(
+      "existing proposed {options}{each("", " --max-lower 0.02")} --grade-decimals {each(1..=3)}",
+      2,
+      "--grade-decimals needs --save-grade (see --help)",
+    )
+  })
+}

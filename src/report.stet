@@ -1,6 +1,6 @@
 // Words a plan: its moves and its grade as CSV, and its totals as a table.
 import unicode
-import /cutfill { Grid, Move, Place, Plan, Quantity, Regrade, Site }
+import /cutfill { Grid, Metres, Move, Place, Plan, Position, Quantity, Regrade, Site }
 
 pub const moves_header =
   "kind,from_row,from_column,to_row,to_column,distance_m,mass_kg,bank_m3,loose_m3,compacted_m3\n"
@@ -74,11 +74,37 @@ pub fn shift_lines(regrade: Regrade) -> Text {
   text
 }
 
-// A missing elevation is `NA`, since a blank line could be taken for spacing.
-pub fn grid_csv(grid: Grid) -> Text {
+pub type Decimals = Int where 1 <= it <= 3
+
+// Returns the first elevation that can't be written exactly with that many decimals, and its cell.
+pub fn first_too_fine(grid: Grid, decimals: Decimals) -> (Metres, Position)? {
+  for cell, elevation in grid.elevations {
+    if elevation is some(metres) and metres.units % step_millimetres(decimals) != 0 {
+      return (metres, grid.shape.position(cell))
+    }
+  }
+
+  none
+}
+
+table step_millimetres(decimals: Decimals) -> Int {
+  1    => 100
+  2    => 10
+  else => 1
+}
+
+// No elevation may need more than `decimals`. A missing one is `NA`, since a blank line could be
+// taken for spacing.
+pub fn grid_csv(grid: Grid, decimals: Decimals) -> Text {
   var text = ""
   for cell, elevation in grid.elevations {
-    text.add(if elevation is some(metres) { "{metres}" } else { "NA" })
+    if elevation is some(metres) {
+      text.add("{metres}")
+      text.truncate(text.size - (Metres.places - decimals))  // Only zeros are dropped.
+    } else {
+      text.add("NA")
+    }
+
     text.push(if (cell + 1) % grid.shape.columns == 0 { '\n' } else { ',' })
   }
 
