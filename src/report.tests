@@ -268,3 +268,81 @@ test "the best shift is told, saved and planned, and the saved grade gives the s
     }
   })
 }
+
+type Places = Int where 1 <= it <= 3
+
+// Returns none if that many decimals can't hold the elevation.
+fn level_text(mm: Int, decimals: Places) -> Text? {
+  step = 10.pow(3 - decimals)
+  if mm % step != 0 { return none }
+  "{if mm < 0 { "-" } else { "" }}{mm.abs() / 1000}.{(mm.abs() % 1000 / step).zero_pad(decimals)}"
+}
+
+test "the decimals change only how the grade is written, or the run is refused" (
+  rows: Side,
+  columns: Side,
+  depth: Depth,
+  seed: u32,
+) with scenarios {
+  // Nearly all the levels, and the limits, are whole steps. So both outcomes are common.
+  (decimals, step) = (each(1..=3), each(10, 100))
+  var rng = random.new(seed)
+  cells = rows * columns
+  elevations = List<Int?>.filled_by(2 * cells, at => {
+    mm = rng.between(-depth, depth)
+    if at % cells > 0 and rng.chance(0.05) {
+      none
+    } else if rng.chance(0.03) {
+      mm
+    } else {
+      mm / step * step
+    }
+  })
+
+  marks = List<Int?>.filled_by(cells, cell => if cell == 0 or rng.chance(0.7) { 1000 } else { 0 })
+  limit = Thousandths.units(rng.between(0, 5) * step)
+  job = Job {
+    columns,
+    width: 10_000,
+    bank: 1800,
+    loose: 1440,
+    compacted: 2000,
+    existing: elevations[..cells],
+    proposed: elevations[cells..],
+  }
+
+  scenarios.run(main.main, autostart: false, () => {
+    scenarios.write_file("existing", job.csv_of(job.existing))
+    scenarios.write_file("proposed", job.csv_of(job.proposed))
+    scenarios.write_file("movable", job.csv_of(marks))
+    options = "--cell-size 10 --bank 1800 --loose 1440 --compacted 2000 --missing skip"
+    command = "existing proposed {options} --max-raise {limit} --max-lower {limit} "
+      + "--movable movable --save-grade grade"
+    plain = run_command(command)
+    expect plain.exit_code == 0
+    planned = scenarios.read_file("grade") else panic("the grade was saved")
+
+    var expected = "", does_fit = true
+    for fields in csv.rows(planned, ',') {
+      levels = fields.filter_map(field => {
+        if Thousandths.read(field) is some(metres) {
+          level_text(metres.units, decimals)
+        } else {
+          "NA"
+        }
+      })
+
+      if levels.size < fields.size { does_fit = false }
+      expected.add("{levels.join(",")}\n")
+    }
+
+    result = run_command("{command} --grade-decimals {decimals}")
+    if does_fit {
+      expect result == plain and scenarios.read_file("grade") == expected
+      expect run_command("existing grade {options}").stdout == plain.stdout
+    } else {
+      expect result.exit_code == 1 and result.stdout == ""
+      expect result.stderr.contains("--grade-decimals") and scenarios.read_file("grade") == planned
+    }
+  })
+}
