@@ -106,6 +106,9 @@ fn refusal(e: SiteError) -> Failure {
 
 // Refuses to round, since the surveyor would then stake a grade that the moves don't make.
 fn save_grade(file: cli.File, regrade: Regrade, decimals: Decimals) {
+  // Saving is tried for every grade that fits, and an older file is left alone by any other.
+  claim (io.save_or_print called) == report.fits_decimals(regrade.grade, decimals)
+
   if report.first_too_fine(regrade.grade, decimals) is some((metres, position)) {
     fail Failure {
       exit_code: bad_grids,
@@ -115,7 +118,8 @@ fn save_grade(file: cli.File, regrade: Regrade, decimals: Decimals) {
     }
   }
 
-  io.save_or_print(file.path(), add => add(report.grid_csv(regrade.grade, decimals))) catch e {
+  text = report.grid_csv(regrade.grade, decimals)
+  io.save_or_print(file.path(), add => add(text)) catch e {
     fail Failure { exit_code: lost_output, message: "the grade wasn't saved: {e.unquoted()}" }
   }
 }
@@ -134,6 +138,12 @@ fn run(options: Options) {
   }
 
   claim if succeeds and options.save_grade is not none { io.save_or_print returned _ }
+
+  // What's written out is the grade that was planned, unrounded, with the decimals asked for.
+  claim before report.grid_csv(grade, decimals) {
+    decimals == (options.grade_decimals else 3)
+      and any Regrade.new returned regrade { grade == regrade.grade }
+  }
 
   (site, shift_lines) = prepare_site(options)
   plan = Plan.new(site)

@@ -76,8 +76,18 @@ pub fn shift_lines(regrade: Regrade) -> Text {
 
 pub type Decimals = Int where 1 <= it <= 3
 
+// Whether moving the point that many places leaves each elevation a whole number.
+pub spec fn fits_decimals(grid: Grid, decimals: Decimals) -> Bool {
+  every elevation in grid.elevations {
+    if elevation is some(metres) { metres.units * 10.pow(decimals) % 1000 == 0 }
+  }
+}
+
 // Returns the first elevation that can't be written exactly with that many decimals, and its cell.
 pub fn first_too_fine(grid: Grid, decimals: Decimals) -> (Metres, Position)? {
+  claim (result is none) == fits_decimals(grid, decimals)
+  claim if decimals == 3 { result is none }
+
   for cell, elevation in grid.elevations {
     if elevation is some(metres) and metres.units % step_millimetres(decimals) != 0 {
       return (metres, grid.shape.position(cell))
@@ -93,9 +103,10 @@ table step_millimetres(decimals: Decimals) -> Int {
   else => 1
 }
 
-// No elevation may need more than `decimals`. A missing one is `NA`, since a blank line could be
-// taken for spacing.
+// A missing elevation is `NA`, since a blank line could be taken for spacing.
 pub fn grid_csv(grid: Grid, decimals: Decimals) -> Text {
+  proved require fits_decimals(grid, decimals)
+
   var text = ""
   for cell, elevation in grid.elevations {
     if elevation is some(metres) {
