@@ -42,9 +42,9 @@ grade until the site balances.
   them may not add up to exactly its total.
 - **Hauls** are straight lines between cells' centres. Mass times distance, over the whole site, is
   within 3% of the least possible.
-- **The exit code** is 1 for a bad grid, 2 for a bad option or an unreadable file, and 3 if the
-  moves, the totals or the saved grade couldn't all be written. It's 141 if the moves' reader
-  leaves, as `head` does.
+- **The exit code** is 1 for a bad grid or a grade that doesn't fit `--grade-decimals`, 2 for a bad
+  option or an unreadable file, and 3 if the moves, the totals or the saved grade couldn't all be
+  written. It's 141 if the moves' reader leaves, as `head` does.
 
 The time depends on the ground. These are rough figures, for sites that nearly balance:
 
@@ -79,7 +79,7 @@ first column is a road, which stays put:
     100.000,99.954,99.954
 
 - **`--max-raise` and `--max-lower`** are in metres, to the millimetre. Either turns balancing on, and
-  one that's left out is 0. The other two options need one of them.
+  one that's left out is 0. `--movable` and `--save-grade` need one of them.
 - **The shift** is a whole number of millimetres, and the same for every movable cell. It raises none
   to above 9000 m, and lowers none to below -900 m. Of two that tie, the one nearer 0 is taken. If one
   that isn't allowed would leave less, the last line is `A limit keeps the site from balancing.`
@@ -89,6 +89,25 @@ first column is a road, which stays put:
 - **`--save-grade`** writes the grade that was planned, with `NA` where the proposed elevation is
   missing. It replaces any file of that name, unless the run is refused. If it can't be written, no
   moves or totals are printed.
+- **`--grade-decimals`** is 1, 2 or 3, and needs `--save-grade`. Each saved elevation has exactly that
+  many decimals, as in `10.00` and `-0.50`, or 3 if it's left out. The shift, the moves and the totals
+  don't depend on it. Nothing is rounded, since the stakes would then mark a grade that the moves
+  don't make. If any elevation needs more decimals, the run is refused.
+
+The best shift is seldom a whole number of centimetres. With `--grade-decimals 2`, the run above is
+refused, and the message gives its shift of -0.046 m. To stake it to the centimetre, set the limit to
+whole centimetres short of that, and you get the moves for that grade:
+
+    $ tmp/main example/existing.csv example/proposed.csv \
+        --cell-size 10 --bank 1800 --loose 1440 --compacted 2000 \
+        --max-lower 0.04 --movable example/movable.csv \
+        --save-grade tmp/grade.csv --grade-decimals 2 > tmp/moves.csv 2> tmp/totals.txt
+    $ cat tmp/grade.csv
+    100.00,99.96,99.96
+    100.00,99.96,99.96
+    100.00,99.96,99.96
+
+That works if the proposed levels are whole centimetres too.
 
 Balancing adds about a second on a million cells, however wide the limits. The times above then go by
 the ground at the shifted grade.
@@ -184,6 +203,9 @@ The command:
 - Its run fails if writing the moves or the totals does. The exit code for that is only tested.
 - It saves a grade only once `Regrade.new` has accepted the site. If saving fails, the run fails and
   plans nothing, and a run that was asked to save one doesn't succeed without doing so.
+- Once the site is accepted, it tries to save the grade just when every elevation can be written
+  exactly with the decimals that you asked for. With 3, every grade can. The digits that it then
+  writes are only tested.
 
 The other proofs start at rows of elevations, and stop at the values that the library returns. None
 covers the rest of reading CSV, the search for short hauls or what the command prints. They assume that memory
@@ -211,6 +233,9 @@ doesn't run out.
 - **That planning the saved grade gives the same moves and masses.** That's compared on generated sites
   of up to 5 by 5, along with the file's text and the lines about the shift, and test/balance.sh
   compares it on a million cells. That script also allows balancing to add 10 s.
+- **That each saved elevation has exactly the decimals that you asked for,** and that they change
+  neither its value nor what's printed. That's checked on generated sites of up to 5 by 5, and
+  test/decimals.sh checks the file on a million cells.
 - That the limit on mass applies to the shifted grade alone, and that a crash leaves the older saved
   grade or the new one.
 - That the limit on mass is 9 trillion tonnes, and that rounding leaves the average haul between the
