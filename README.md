@@ -156,6 +156,11 @@ fn main() {
 
 ## What's proved
 
+The library's proofs start at rows of elevations, and stop at the values that it returns. No proof
+shows that the command hands it your files and options as you gave them, or that what's printed or
+saved matches its answer. Those jobs, most of reading CSV, and keeping hauls short are only tested.
+The proofs assume that memory doesn't run out.
+
 Grids and sites:
 
 - `Grid.of_rows` accepts every rectangle that has a cell, and nothing else. It keeps each elevation
@@ -170,17 +175,18 @@ Grids and sites:
   what's lacking at compacted density. No cell has both.
 - A skipped cell is neither cut nor filled, and is counted once.
 
-Every grade that `Regrade.new` returns:
+Balancing, by `Regrade.new`:
 
-- Its shift is allowed, no allowed shift leaves less mass to bring in or haul away, and any other that
-  leaves as little is further from 0.
-- It's said to be limited just when a shift that isn't allowed would leave less.
-- A fixed cell's grade doesn't change, and every movable one's changes by the shift, which is within
-  your limits. A missing elevation stays missing, and a grade that was within -900 m to 9000 m stays so.
-- Its site is the one that `Site.new` makes of the shifted grade.
-- Its movable grid, if it has one, is of the site's shape and holds only 1s and 0s.
-
-`Regrade.new` always ends, and never panics. That it refuses only what it should is only tested.
+- The shift is an allowed one: whole millimetres, within your limits, that raise no cell to above
+  9000 m and lower none to below -900 m.
+- No other allowed shift leaves less mass to bring in or haul away. Of two that tie, you get the one
+  nearer 0.
+- `is_limited` is true just when a whole-millimetre shift that isn't allowed would leave less.
+- A fixed cell's grade doesn't change, and every movable one's changes by the shift. A missing
+  elevation stays missing.
+- The site that you get is the one that `Site.new` makes of the shifted grade.
+- A movable grid is accepted only if it has the site's shape and holds only 1s and 0s.
+- It always ends, and never panics. That it accepts every site that it should is only tested.
 
 Every plan that `Plan.new` returns:
 
@@ -190,7 +196,7 @@ Every plan that `Plan.new` returns:
 - Shortage or surplus goes by mass, and no plan both imports and exports.
 - The three volumes of each move and each total match its mass, to the nearest litre.
 
-Distances, for calls that return:
+Distances in those plans:
 
 - A haul's distance is the straight line between its cells' centres on the site that was planned, to
   about 12 digits. An import or an export has none.
@@ -200,16 +206,13 @@ Distances, for calls that return:
 
 The command:
 
-- Its run fails if writing the moves or the totals does. The exit code for that is only tested.
-- It saves a grade only once `Regrade.new` has accepted the site. If saving fails, the run fails and
-  plans nothing, and a run that was asked to save one doesn't succeed without doing so.
-- Once the site is accepted, it tries to save the grade just when every elevation can be written
-  exactly with the decimals that you asked for. With 3, every grade can. The digits that it then
-  writes are only tested.
-
-The other proofs start at rows of elevations, and stop at the values that the library returns. None
-covers the rest of reading CSV, the search for short hauls or what the command prints. They assume that memory
-doesn't run out.
+- A run fails if the moves or the totals can't be written. The exit code for that is only tested.
+- A grade is saved only once `Regrade.new` has accepted the site. If saving fails, the run fails and
+  plans nothing.
+- A run with `--save-grade` succeeds only if a file was saved. That it's the file you named, and
+  holds the planned grade, is only tested.
+- A grade is saved only if every elevation can be written exactly with the decimals that you asked
+  for. With 3, every grade can. That a run whose grade fits always goes on to save it is only tested.
 
 ## What's only tested
 
