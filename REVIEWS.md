@@ -63,3 +63,52 @@ otherwise, the options are `--cell-size 10 --bank 1800 --loose 1440 --compacted 
   rounding. Odd and extreme options, and library elevations at the ends of their type.
 - Saving through a link, to a folder, a device and standard output. Full and closed outputs, grids
   from pipes, and the program's moves as its own input.
+
+## 2027-01-07, second review, at a5c478d
+I looked where the review above didn't, and found no new bug. The code hasn't changed since then, so
+its slow slope and its seven gaps still stand.
+
+### For the owner to decide
+None of these is counted as a bug, but each could hurt a user. I saw each one, and each run with a
+plan exited with 0. The options are as above, and a `/` separates a grid's lines.
+
+1. **README.md's way to stake a balanced site can miss the best grade that fits.** A limit can only
+   stop the shift short, so the next centimetre or decimetre beyond it is out of reach, even if it's
+   nearer. `10.99,10.99` against `10,10`, with `--grade-decimals 1`, is refused with `--max-raise 1`.
+   With `--max-raise 0.9` it leaves 22.5 loose m³ to haul away, where a grade of 11.0 would need only
+   2.778 brought in. README.md's own example is like that: -0.04 m leaves 4.444, and -0.05 m would
+   leave 3.472. This bears on the open question in NOTES.md.
+2. **A list of x,y,z points is read as a grid of three columns.** Surveys often come that way.
+   `0,0,11 / 10,0,10.5` against `0,0,10 / 10,0,10`, with `--max-raise 1`, is raised by 0.233 m, where
+   the same two cells as a grid get 0.737 m. Soil is hauled into the x and y columns, and the saved
+   grade has its coordinates shifted. With map coordinates such as `500000,4100000`, `--missing skip`
+   leaves those columns out, and hauls are then measured down the list. A first column of row numbers
+   is read as ground too.
+3. **A skipped cell's grade is shifted and saved, though no soil is planned for it.** `11,NA` against
+   `10,10`, with `--missing skip --max-raise 2`, saves `11.000,11.000` and says that the site balances.
+   The totals count the cell as left out, but nothing in the surveyor's file marks it. NOTES.md names
+   this gap.
+4. **A row that's left blank is dropped, and the rows below it move up.** If each grid has one in a
+   different place, different rows are compared, with no word of a missing elevation.
+   `11,11 / (blank) / 9,9` against `11,11 / 10,10 / (blank)` asks for 277.778 loose m³, though no cell
+   that's known in both needs any. NOTES.md calls such lines spacing.
+5. **Hauls go straight across skipped cells,** which may be a pond or a building. With
+   `--missing skip`, `11,NA,9 / 10,NA,10 / 10,NA,10 / 10,10,10` against a level 10 has a haul of 20 m,
+   though the way round is over three times that. NOTES.md names this gap.
+
+### What else I tried
+- 3,000 sparse sites of up to 260 by 260, with many ties or very unequal masses, against a separate
+  exact solver. Every cell got its cut or fill, and hauls were at most 1.3% above the best. On 600 by
+  600, small hauls stayed as short as they could be beside a huge one.
+- 700 sites of about 40,000 cells that repeat a pattern, from one row to 20,000, to look for a search
+  that never ends. The slowest took 7 s.
+- About 50 timed sites of up to 9 million cells: round and winding outlines in a field of no-data,
+  holes in the survey, building pads, lone piles, trenches, and noisy or cambered roads. The slowest
+  took 53 s. Memory was about 250 MB for each million cells.
+- SIGINT, SIGTERM and SIGKILL during a save, four runs saving to one name, and a limit on file size.
+  The grade was always whole, though a signal in mid-save leaves a temporary file beside it. A grid
+  that was replaced during a run didn't change the totals.
+- Saving through a hard link, a dangling link and a pipe, over a private file, and to long or
+  non-UTF-8 names. Repeated, empty and `--option=value` arguments, and about 30 odd spellings of a cell.
+- README.md's two library examples, from another package, and about 20 more ways to mix the kinds of
+  volume or to alter a grid, a site or a plan. The examples ran, and the compiler refused the rest.
