@@ -509,3 +509,14 @@ test "decimals are refused without a grade to save" with scenarios {
     )
   })
 }
+
+test "the grade isn't saved over the survey" with scenarios {
+  with_site("11,9", "10,10", () => {
+    expect_refusal(
+      "existing proposed {options} --max-lower 0.02 --save-grade {each("existing", "./existing")}",
+      2,
+      "--save-grade would overwrite the existing grid",
+    )
+    expect scenarios.read_file("existing") == "11,9\n"
+  })
+}
