@@ -1,4 +1,6 @@
 // These tests run the real main on a simulated machine.
+import file_details
+import io
 import server/scenarios { CommandResult, run_command, start_command }
 
 const options = "--cell-size 10 --bank 1800 --loose 1440 --compacted 2000"
@@ -518,5 +520,41 @@ test "the grade isn't saved over the survey" with scenarios {
       "--save-grade would overwrite the existing grid",
     )
     expect scenarios.read_file("existing") == "11,9\n"
+  })
+}
+
+// Gives a file several more names, and returns them all.
+fn names_of(file: Literal) -> List<Text> {
+  io.make_folders("folder")
+  file_details.make_symlink("{file}", "{file}.link")
+  file_details.make_symlink("{file}.link", "{file}.chain")
+  file_details.make_hard_link("{file}", "{file}.hard")
+  ["{file}", "/here/{file}", "folder/../{file}", "{file}.link", "{file}.chain", "{file}.hard"]
+}
+
+test "no run changes a grid that it's given, whatever the grid and the grade are called"
+    with scenarios {
+  (read_as, saved_as, target) = (each(0..6), each(0..6), each(0..4))
+  with_site("11,9", "10,10", () => {
+    scenarios.write_file("movable", "1,1\n")
+    scenarios.write_file("twin", "11,9\n")  // It's like the survey, but is another file.
+    names = [names_of("existing"), names_of("proposed"), names_of("movable"), names_of("twin")]
+    result = run_command(
+      "{names[0][read_as]} {names[1][read_as]} --movable {names[2][read_as]} {options} "
+        + "--max-lower 0.02 --save-grade {names[target][saved_as]}"
+    )
+
+    for at, text in ["11,9\n", "10,10\n", "1,1\n"] {
+      for name in names[at] { expect io.read_text(system.any_path(name)) == text }
+    }
+
+    if target == 3 {
+      expect result.exit_code == 0
+      expect io.read_text(system.any_path(names[target][saved_as])) == "9.980,9.980\n"
+    } else {
+      expect result.exit_code == 2
+        and result.stdout == ""
+        and result.stderr.contains("--save-grade")
+    }
   })
 }
