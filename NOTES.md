@@ -27,6 +27,7 @@
 11. A fixed cell's grade never changes, and all the movable ones shift alike, within my limits.
 12. Planning the saved grade, without balancing, gives the same moves and masses.
 13. Every elevation in the saved grade has exactly the decimals that I asked for.
+14. Saving the grade never destroys a grid that I gave.
 
 ## Other rules
 - A trip on or off the site counts the same for every cell, so only hauls within the site are
@@ -54,8 +55,7 @@
   -900 m may be kept or raised.
 - The movable grid's numbers are rounded like elevations, so `1.0` and `1.0004` are 1. A missing one
   is refused even with `--missing skip`.
-- The grade is saved before the hauls are planned, and stays saved if the moves can't be written. It
-  may replace one of the run's own grids.
+- The grade is saved before the hauls are planned, and stays saved if the moves can't be written.
 - `--grade-decimals` never rounds, and plays no part in choosing the shift. If any elevation of the
   shifted grade needs more decimals, even in a fixed or a skipped cell, the run is refused with exit
   code 1. The message gives the shift and the first such cell.

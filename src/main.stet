@@ -51,15 +51,38 @@ Options is cli.Cli {
 type Failure { exit_code: u8, message: Text }
 
 const bad_grids = 1
+const bad_option = 2
 const unreadable_file = 2
 const lost_output = 3
 
+fn unreadable(e: io.Error) -> Failure {
+  Failure { exit_code: unreadable_file, message: "{e.unquoted()}" }
+}
+
+fn unsaved(e: io.Error) -> Failure {
+  Failure { exit_code: lost_output, message: "the grade wasn't saved: {e.unquoted()}" }
+}
+
+// Refuses to save the grade to an ordinary file that the run has another use for.
+fn check_grade_file(file: cli.File, options: Options) {
+  target = io.stat(file.path()) catch e { fail unsaved(e) }
+  if target?.kind != :file { return }
+
+  refuse_overwrite(file, options.existing.path(), "the existing grid")
+  refuse_overwrite(file, options.proposed.path(), "the proposed grid")
+  if options.movable is some(grid) { refuse_overwrite(file, grid.path(), "the movable grid") }
+}
+
+fn refuse_overwrite(file: cli.File, other: Path, content: Str) {
+  is_same = io.is_same_file(file.path(), other) catch e { fail unreadable(e) }
+  if is_same {
+    fail Failure { exit_code: bad_option, message: "--save-grade would overwrite {content}" }
+  }
+}
+
 // `content` says what a cell should hold.
 fn read_grid(file: cli.File, content: Str = "an elevation in metres") -> Grid {
-  text = io.read_text(file.path()) catch e {
-    fail Failure { exit_code: unreadable_file, message: "{e.unquoted()}" }
-  }
-
+  text = io.read_text(file.path()) catch e { fail unreadable(e) }
   Grid.from_csv(text) catch e {
     reason = if e is GridError(:not_an_elevation(at)) { "{at} isn't {content}" } else { "{e}" }
     fail Failure { exit_code: bad_grids, message: "{file}: {reason}" }
@@ -119,9 +142,7 @@ fn save_grade(file: cli.File, regrade: Regrade, decimals: Decimals) {
   }
 
   text = report.grid_csv(regrade.grade, decimals)
-  io.save_or_print(file.path(), add => add(text)) catch e {
-    fail Failure { exit_code: lost_output, message: "the grade wasn't saved: {e.unquoted()}" }
-  }
+  io.save_or_print(file.path(), add => add(text)) catch e { fail unsaved(e) }
 }
 
 fn run(options: Options) {
@@ -138,6 +159,7 @@ fn run(options: Options) {
   }
 
   claim if succeeds and options.save_grade is not none { io.save_or_print returned _ }
+  claim before io.save_or_print(_, _) { check_grade_file returned _ }
 
   // What's written out is the grade that was planned, unrounded, with the decimals asked for.
   claim before report.grid_csv(grade, decimals) {
@@ -145,6 +167,7 @@ fn run(options: Options) {
       and any Regrade.new returned regrade { grade == regrade.grade }
   }
 
+  if options.save_grade is some(file) { check_grade_file(file, options) }
   (site, shift_lines) = prepare_site(options)
   plan = Plan.new(site)
   io.with_stdout(add => {
