@@ -27,7 +27,7 @@
 11. A fixed cell's grade never changes, and all the movable ones shift alike, within my limits.
 12. Planning the saved grade, without balancing, gives the same moves and masses.
 13. Every elevation in the saved grade has exactly the decimals that I asked for.
-14. Saving the grade never destroys a grid that I gave.
+14. Saving the grade never destroys a grid that I gave, nor the moves or the totals.
 
 ## Other rules
 - A trip on or off the site counts the same for every cell, so only hauls within the site are
@@ -56,6 +56,10 @@
 - The movable grid's numbers are rounded like elevations, so `1.0` and `1.0004` are 1. A missing one
   is refused even with `--missing skip`.
 - The grade is saved before the hauls are planned, and stays saved if the moves can't be written.
+- `--save-grade` is checked before the grids are read. It's refused even as `/dev/stdout`, if that's
+  redirected to one of the grids.
+- A link to `/dev/stdout` or `/dev/stderr` counts as that stream. A longer chain of links counts as a
+  name for the file that the stream is redirected to, if there is one, and so is refused.
 - `--grade-decimals` never rounds, and plays no part in choosing the shift. If any elevation of the
   shifted grade needs more decimals, even in a fixed or a skipped cell, the run is refused with exit
   code 1. The message gives the shift and the first such cell.

@@ -1,5 +1,6 @@
 // The command, which reads two grids, and prints a plan's moves and then its totals.
 import cli
+import file_details
 import io
 import system
 import /cutfill {
@@ -71,6 +72,27 @@ fn check_grade_file(file: cli.File, options: Options) {
   refuse_overwrite(file, options.existing.path(), "the existing grid")
   refuse_overwrite(file, options.proposed.path(), "the proposed grid")
   if options.movable is some(grid) { refuse_overwrite(file, grid.path(), "the movable grid") }
+
+  // A grade that's saved to a stream is written in turn with the rest, and replaces nothing.
+  if not is_stream(file) {
+    refuse_overwrite(file, "/dev/stdout", "the moves")
+    refuse_overwrite(file, "/dev/stderr", "the totals")
+  }
+}
+
+// Whether this is the system's link to an open stream, as /dev/stdout is, or a link to that.
+fn is_stream(file: cli.File) -> Bool {
+  entry = io.stat_no_follow(file.path()) catch e { fail unsaved(e) }
+  if entry?.kind != :link { return false }
+  if is_stream_name(file.text()) { return true }
+
+  // If the link can't be read, it's safer to check it as a file.
+  target = file_details.link_target(file.path()) catch _ { return false }
+  is_stream_name(target)
+}
+
+fn is_stream_name(name: [u8]) -> Bool {
+  ["/dev/stdout", "/dev/stderr", "/dev/fd/", "/proc/"].any(start => name.starts_with(start))
 }
 
 fn refuse_overwrite(file: cli.File, other: Path, content: Str) {

@@ -54,6 +54,9 @@ for streams in '> out 2> err' '>> out 2> err' '2> out > err' '2>> out > err' '> 
   expect_delivered /dev/fd/3 "$streams 3> other"
 done
 
+# This only looks like the name of a stream.
+if [ -d /proc/self/cwd ]; then expect_refused /proc/self/cwd/out '> out 2> err'; fi
+
 # A stream is no way round the rule for grids.
 expect_refused /dev/stdout '1<> existing.csv 2> err'
 expect_refused /dev/stdin '< proposed.csv > out 2> err'
