@@ -558,3 +558,41 @@ test "no run changes a grid that it's given, whatever the grid and the grade are
     }
   })
 }
+
+test "with fewer decimals, the shift is the best in whole centimetres or decimetres"
+    with scenarios {
+  (existing, arguments, moves, last_lines, saved) = each(
+    (
+      "11,9",
+      "{options} --max-lower {each("0.5", "0.05")} --grade-decimals 2",
+      "haul,1,1,1,2,10.00,189000,105.000,131.250,94.500\nimport,,,1,2,,1000,0.556,0.694,0.500\n",
+      "Lowered the grade by 0.050 m.",
+      "9.95,9.95\n",
+    ),
+    (
+      "10.99,10.99",
+      "{options} --max-raise 2 --grade-decimals 1",
+      "import,,,1,1,,2000,1.111,1.389,1.000\nimport,,,1,2,,2000,1.111,1.389,1.000\n",
+      "Raised the grade by 1.000 m.",
+      "11.0,11.0\n",
+    ),
+    (
+      "11,9",
+      "{options} --max-lower 0.026 --grade-decimals 2",
+      "haul,1,1,1,2,10.00,183600,102.000,127.500,91.800\nimport,,,1,2,,12400,6.889,8.611,6.200\n",
+      "Lowered the grade by 0.020 m.\n{limited}",
+      "9.98,9.98\n",
+    ),
+    (
+      "10.3,10",
+      "{even_soil} --max-raise 1 --grade-decimals 1",
+      "haul,1,1,1,2,10.00,20000,10.000,12.500,10.000\nexport,1,1,,,,20000,10.000,12.500,10.000\n",
+      "Raised the grade by 0.100 m.",
+      "10.1,10.1\n",
+    ),
+  )
+  with_site(existing, "10,10", () => {
+    expect_balanced("{arguments} --save-grade grade", moves, last_lines)
+    expect scenarios.read_file("grade") == saved
+  })
+}
