@@ -193,6 +193,30 @@ fn Job.imbalance(self) -> Int {
   surpluses.sum().abs()
 }
 
+// Tries each shift of whole steps. Returns the best, and the lines that should tell of it.
+fn Job.best_shift(self, marks: [Int?], max_raise: Int, max_lower: Int, step: Int) -> (Int, Text) {
+  var allowed = List<(Int, Int, Int)>(), others = List<Int>()
+  for shift in -max_lower - step..=max_raise + step {
+    if shift % step != 0 { continue }
+    left = @shifted(marks, shift).imbalance()
+    if -max_lower <= shift <= max_raise {
+      allowed.push((left, shift.abs(), shift))
+    } else {
+      others.push(left)
+    }
+  }
+
+  (least, distance, best) = allowed.sorted()[0]
+  var lines = match best.sign() {
+    1 => "Raised the grade by {Thousandths.units(distance)} m.\n"
+    -1 => "Lowered the grade by {Thousandths.units(distance)} m.\n"
+    else => "Kept the grade as proposed.\n"
+  }
+
+  if others.any(left => left < least) { lines.add("A limit keeps the site from balancing.\n") }
+  (best, lines)
+}
+
 type Reach = Int where 0 <= it <= 60
 
 test "the best shift is told, saved and planned, and the saved grade gives the same plan" (
@@ -230,22 +254,7 @@ test "the best shift is told, saved and planned, and the saved grade gives the s
     }
   }
 
-  var ranked = List<(Int, Int, Int)>()
-  for shift in -max_lower..=max_raise {
-    ranked.push((job.shifted(marks, shift).imbalance(), shift.abs(), shift))
-  }
-
-  (least, distance, best) = ranked.sorted()[0]
-  var last_lines = match best.sign() {
-    1 => "Raised the grade by {Thousandths.units(distance)} m.\n"
-    -1 => "Lowered the grade by {Thousandths.units(distance)} m.\n"
-    else => "Kept the grade as proposed.\n"
-  }
-
-  if [-max_lower - 1, max_raise + 1].any(shift => job.shifted(marks, shift).imbalance() < least) {
-    last_lines.add("A limit keeps the site from balancing.\n")
-  }
-
+  (best, last_lines) = job.best_shift(marks, max_raise, max_lower, step: 1)
   scenarios.run(main.main, autostart: false, () => {
     scenarios.write_file("existing", job.csv_of(job.existing))
     scenarios.write_file("proposed", job.csv_of(job.proposed))
@@ -271,36 +280,35 @@ test "the best shift is told, saved and planned, and the saved grade gives the s
 
 type Places = Int where 1 <= it <= 3
 
-// Returns none if that many decimals can't hold the elevation.
-fn level_text(mm: Int, decimals: Places) -> Text? {
-  step = 10.pow(3 - decimals)
-  if mm % step != 0 { return none }
-  "{if mm < 0 { "-" } else { "" }}{mm.abs() / 1000}.{(mm.abs() % 1000 / step).zero_pad(decimals)}"
+fn level_text(mm: Int, decimals: Places) -> Text {
+  digits = mm.abs() % 1000 / 10.pow(3 - decimals)
+  "{if mm < 0 { "-" } else { "" }}{mm.abs() / 1000}.{digits.zero_pad(decimals)}"
 }
 
-test "the decimals change only how the grade is written, or the run is refused" (
+test "a site is refused just if a proposed level is too fine, and otherwise shifts by whole steps" (
   rows: Side,
   columns: Side,
   depth: Depth,
   seed: u32,
 ) with scenarios {
-  // Nearly all the levels, and the limits, are whole steps. So both outcomes are common.
-  (decimals, step) = (each(1..=3), each(10, 100))
+  // Nearly all the proposed levels are whole centimetres or decimetres, so both outcomes are
+  // common.
+  (decimals, unit) = (each(1..=3), each(10, 100))
   var rng = random.new(seed)
   cells = rows * columns
   elevations = List<Int?>.filled_by(2 * cells, at => {
     mm = rng.between(-depth, depth)
     if at % cells > 0 and rng.chance(0.05) {
       none
-    } else if rng.chance(0.03) {
+    } else if at < cells or rng.chance(0.03) {
       mm
     } else {
-      mm / step * step
+      mm / unit * unit
     }
   })
 
   marks = List<Int?>.filled_by(cells, cell => if cell == 0 or rng.chance(0.7) { 1000 } else { 0 })
-  limit = Thousandths.units(rng.between(0, 5) * step)
+  (max_raise, max_lower) = (rng.between(0, 5 * unit), rng.between(0, 5 * unit))
   job = Job {
     columns,
     width: 10_000,
@@ -311,38 +319,35 @@ test "the decimals change only how the grade is written, or the run is refused" 
     proposed: elevations[cells..],
   }
 
+  step = 10.pow(3 - decimals)
   scenarios.run(main.main, autostart: false, () => {
     scenarios.write_file("existing", job.csv_of(job.existing))
     scenarios.write_file("proposed", job.csv_of(job.proposed))
     scenarios.write_file("movable", job.csv_of(marks))
+    scenarios.write_file("grade", "older\n")
     options = "--cell-size 10 --bank 1800 --loose 1440 --compacted 2000 --missing skip"
-    command = "existing proposed {options} --max-raise {limit} --max-lower {limit} "
-      + "--movable movable --save-grade grade"
-    plain = run_command(command)
-    expect plain.exit_code == 0
-    planned = scenarios.read_file("grade") else panic("the grade was saved")
+    limits = "--max-raise {Thousandths.units(max_raise)} --max-lower {Thousandths.units(max_lower)}"
+    result = run_command(
+      "existing proposed {options} {limits} --movable movable --save-grade grade "
+        + "--grade-decimals {decimals}"
+    )
 
-    var expected = "", does_fit = true
-    for fields in csv.rows(planned, ',') {
-      levels = fields.filter_map(field => {
-        if Thousandths.read(field) is some(metres) {
-          level_text(metres.units, decimals)
-        } else {
-          "NA"
-        }
-      })
-
-      if levels.size < fields.size { does_fit = false }
-      expected.add("{levels.join(",")}\n")
-    }
-
-    result = run_command("{command} --grade-decimals {decimals}")
-    if does_fit {
-      expect result == plain and scenarios.read_file("grade") == expected
-      expect run_command("existing grade {options}").stdout == plain.stdout
-    } else {
+    if job.proposed.find_where(level => level is some(mm) and mm % step != 0) is some(cell) {
       expect result.exit_code == 1 and result.stdout == ""
-      expect result.stderr.contains("--grade-decimals") and scenarios.read_file("grade") == planned
+      expect result.stderr.contains("row {cell / columns + 1}, column {cell % columns + 1} ")
+      expect result.stderr.contains("--grade-decimals")
+        and scenarios.read_file("grade") == "older\n"
+    } else {
+      expect result.exit_code == 0
+      (best, last_lines) = job.best_shift(marks, max_raise, max_lower, step)
+      graded = job.shifted(marks, best)
+      levels = graded.proposed.map(level => level.map(mm => level_text(mm, decimals)) else "NA")
+      expect scenarios.read_file("grade")
+        == levels.chunks(columns).map(row => "{row.join(",")}\n").join("")
+
+      again = run_command("existing grade {options}")
+      graded.expect_report(again.stdout, again.stderr)
+      expect result == CommandResult { stdout: again.stdout, stderr: again.stderr + last_lines }
     }
   })
 }
