@@ -1,13 +1,7 @@
 # Notes
 
 ## Open questions
-1. What should `--grade-decimals` do with a grade that needs more decimals, such as 9.947 m with 2?
-   The ticket doesn't say, and each of its cases fits. For now the run is refused. Rounding the file
-   would have the surveyor stake a grade that the moves don't make (rule 12), and could change a fixed
-   cell or pass a limit (rule 11). The best shift is seldom whole centimetres, so this will be common,
-   and takes a second run with a limit that is. Should the option instead allow only shifts of whole
-   centimetres or decimetres? That would change the moves, and could leave more soil to bring in or
-   haul away than rule 10 now allows. A proposed grid with finer levels would still need an answer.
+None.
 
 ## Rules that must always hold
 1. No soil appears or vanishes: what's dug plus what's brought in weighs exactly as much as what's
@@ -60,6 +54,6 @@
   redirected to one of the grids.
 - A link to `/dev/stdout` or `/dev/stderr` counts as that stream. A longer chain of links counts as a
   name for the file that the stream is redirected to, if there is one, and so is refused.
-- `--grade-decimals` never rounds, and plays no part in choosing the shift. If any elevation of the
-  shifted grade needs more decimals, even in a fixed or a skipped cell, the run is refused with exit
-  code 1. The message gives the shift and the first such cell.
+- A proposed elevation that needs more than `--grade-decimals` is refused even in a fixed or a skipped
+  cell. The existing elevations may be finer.
+- A library caller's step only chooses the shift. Proposed elevations that are finer are accepted.

@@ -80,9 +80,10 @@ first column is a road, which stays put:
 
 - **`--max-raise` and `--max-lower`** are in metres, to the millimetre. Either turns balancing on, and
   one that's left out is 0. `--movable` and `--save-grade` need one of them.
-- **The shift** is a whole number of millimetres, and the same for every movable cell. It raises none
-  to above 9000 m, and lowers none to below -900 m. Of two that tie, the one nearer 0 is taken. If one
-  that isn't allowed would leave less, the last line is `A limit keeps the site from balancing.`
+- **The shift** is a whole number of steps, which are millimetres unless you ask for fewer decimals.
+  It's the same for every movable cell. It raises none to above 9000 m, and lowers none to below
+  -900 m. Of two that tie, the one nearer 0 is taken. If one in the same steps that isn't allowed
+  would leave less, the last line is `A limit keeps the site from balancing.`
 - **`--movable`** is a grid of the same shape, with 1 where the grade may move and 0 where it's fixed.
   Without it, every cell may move. It's refused if it holds anything else, or if it has no movable
   cell that isn't skipped.
@@ -90,24 +91,21 @@ first column is a road, which stays put:
   missing. It replaces any file of that name, unless the run is refused. If it can't be written, no
   moves or totals are printed.
 - **`--grade-decimals`** is 1, 2 or 3, and needs `--save-grade`. Each saved elevation has exactly that
-  many decimals, as in `10.00` and `-0.50`, or 3 if it's left out. The shift, the moves and the totals
-  don't depend on it. Nothing is rounded, since the stakes would then mark a grade that the moves
-  don't make. If any elevation needs more decimals, the run is refused.
+  many decimals, as in `10.00` and `-0.50`, or 3 if it's left out. With 2, the shift is the best of
+  whole centimetres, and with 1, of whole decimetres. Nothing is rounded, since the stakes would then
+  mark a grade that the moves don't make. If any proposed elevation needs more decimals, the run is
+  refused, and the first such cell is named.
 
-The best shift is seldom a whole number of centimetres. With `--grade-decimals 2`, the run above is
-refused, and the message gives its shift of -0.046 m. To stake it to the centimetre, set the limit to
-whole centimetres short of that, and you get the moves for that grade:
+To stake the site above to the centimetre:
 
     $ tmp/main example/existing.csv example/proposed.csv \
         --cell-size 10 --bank 1800 --loose 1440 --compacted 2000 \
-        --max-lower 0.04 --movable example/movable.csv \
+        --max-raise 0.5 --max-lower 0.5 --movable example/movable.csv \
         --save-grade tmp/grade.csv --grade-decimals 2 > tmp/moves.csv 2> tmp/totals.txt
     $ cat tmp/grade.csv
-    100.00,99.96,99.96
-    100.00,99.96,99.96
-    100.00,99.96,99.96
-
-That works if the proposed levels are whole centimetres too.
+    100.00,99.95,99.95
+    100.00,99.95,99.95
+    100.00,99.95,99.95
 
 Balancing adds about a second on a million cells, however wide the limits. The times above then go by
 the ground at the shifted grade.
@@ -154,6 +152,8 @@ fn main() {
 }
 ```
 
+The shift is whole millimetres, unless the limits have `step: :centimetre` or `step: :decimetre`.
+
 ## What's proved
 
 The library's proofs start at rows of elevations, and stop at the values that it returns. No proof
@@ -177,11 +177,11 @@ Grids and sites:
 
 Balancing, by `Regrade.new`:
 
-- The shift is an allowed one: whole millimetres, within your limits, that raise no cell to above
+- The shift is an allowed one: whole steps, within your limits, that raise no cell to above
   9000 m and lower none to below -900 m.
 - No other allowed shift leaves less mass to bring in or haul away. Of two that tie, you get the one
   nearer 0.
-- `is_limited` is true just when a whole-millimetre shift that isn't allowed would leave less.
+- `is_limited` is true just when a shift of whole steps that isn't allowed would leave less.
 - A fixed cell's grade doesn't change, and every movable one's changes by the shift. A missing
   elevation stays missing.
 - The site that you get is the one that `Site.new` makes of the shifted grade.
@@ -212,7 +212,8 @@ The command:
 - A run with `--save-grade` succeeds only if a file was saved. That it's the file you named, and
   holds the planned grade, is only tested.
 - A grade is saved only if every elevation can be written exactly with the decimals that you asked
-  for. With 3, every grade can. That a run whose grade fits always goes on to save it is only tested.
+  for. With 3, every grade can. The shifted grade fits just when the proposed one does. That a run
+  whose grade fits always goes on to save it is only tested.
 
 ## What's only tested
 
@@ -236,9 +237,9 @@ The command:
 - **That planning the saved grade gives the same moves and masses.** That's compared on generated sites
   of up to 5 by 5, along with the file's text and the lines about the shift, and test/balance.sh
   compares it on a million cells. That script also allows balancing to add 10 s.
-- **That each saved elevation has exactly the decimals that you asked for,** and that they change
-  neither its value nor what's printed. That's checked on generated sites of up to 5 by 5, and
-  test/decimals.sh checks the file on a million cells.
+- **That each saved elevation has exactly the decimals that you asked for,** and that the shift is
+  the best in their steps. That's checked on generated sites of up to 5 by 5, and test/decimals.sh
+  checks the file on a million cells.
 - That the limit on mass applies to the shifted grade alone, and that a crash leaves the older saved
   grade or the new one.
 - That the limit on mass is 9 trillion tonnes, and that rounding leaves the average haul between the

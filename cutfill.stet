@@ -35,6 +35,7 @@ pub type Site = site.Site
 pub type SiteError = site.SiteError
 
 pub type Limit = shift.Limit
+pub type Step = shift.Step
 pub type Limits = shift.Limits
 pub type Regrade = regrade.Regrade
 pub type MovableError = regrade.MovableError

@@ -37,3 +37,11 @@ test "a caller balances a site, and plans it" {
   expect lowered.grade.elevations == [9.947, 9.947]
   expect Plan.new(lowered.site).exported.loose == 0.097
 }
+
+test "a caller asks for a shift of whole centimetres or decimetres" {
+  clay = Soil { bank: 1800, loose: 1440, compacted: 2000 }
+  (step, metres) = each((Step.centimetre, Metres(-0.05)), (Step.decimetre, Metres(-0.1)))
+  limits = Limits { max_lower: 0.5, step }
+  lowered = Regrade.new(Grid.from_csv("11,9"), Grid.from_csv("10,10"), 10, clay, limits)
+  expect lowered.shift == metres and not lowered.is_limited
+}

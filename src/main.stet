@@ -15,16 +15,16 @@ import ./report { Decimals }
 data Options {
   existing: cli.File,
   proposed: cli.File,
-  cell_size: CellSize,         // the width of a square cell, to the millimetre
-  bank: Density,               // the soil's density as it lies undisturbed
-  loose: Density,              // its density in the truck
-  compacted: Density,          // its density once it's placed
+  cell_size: CellSize,  // the width of a square cell, to the millimetre
+  bank: Density,  // the soil's density as it lies undisturbed
+  loose: Density,  // its density in the truck
+  compacted: Density,  // its density once it's placed
   missing: Missing = :refuse,  // what to do with a cell that lacks an elevation
-  max_raise: Limit?,           // balance the site, raising the grade by at most this
-  max_lower: Limit?,           // balance the site, lowering the grade by at most this
-  movable: cli.File?,          // a grid with 1 where the grade may move, and 0 where it's fixed
-  save_grade: cli.File?,       // where to write the grade that was planned
-  grade_decimals: Decimals?,   // its decimals, 3 by default; a grade that needs more is refused
+  max_raise: Limit?,  // balance the site, raising the grade by at most this
+  max_lower: Limit?,  // balance the site, lowering the grade by at most this
+  movable: cli.File?,  // a grid with 1 where the grade may move, and 0 where it's fixed
+  save_grade: cli.File?,  // where to write the grade that was planned
+  grade_decimals: Decimals?,  // its decimals, 3 by default; 2 shifts by whole cm, and 1 by whole dm
 }
   where loose <= bank, "--loose is greater than --bank",
     loose <= compacted, "--loose is greater than --compacted",
@@ -125,7 +125,13 @@ fn prepare_site(options: Options) -> (Site, Text) {
     return (site, "")
   }
 
-  limits = Limits { max_raise: options.max_raise else 0, max_lower: options.max_lower else 0 }
+  decimals = options.grade_decimals else 3
+  limits = Limits {
+    max_raise: options.max_raise else 0,
+    max_lower: options.max_lower else 0,
+    step: report.step_of(decimals),
+  }
+
   movable = options.movable.map(file => read_grid(file, "1 or 0"))
   regrade = Regrade.new(
     existing, proposed, options.cell_size, soil, limits, options.missing, movable,
@@ -138,7 +144,7 @@ fn prepare_site(options: Options) -> (Site, Text) {
 
   // Nothing refuses the run once the grade is saved, and planning can take minutes, so a bad name
   // is found first.
-  if options.save_grade is some(file) { save_grade(file, regrade, options.grade_decimals else 3) }
+  if options.save_grade is some(file) { save_grade(file, proposed, regrade.grade, decimals) }
 
   shift_lines = report.shift_lines(regrade)
   (regrade.site, shift_lines)
@@ -150,20 +156,22 @@ fn refusal(e: SiteError) -> Failure {
 }
 
 // Refuses to round, since the surveyor would then stake a grade that the moves don't make.
-fn save_grade(file: cli.File, regrade: Regrade, decimals: Decimals) {
-  // Saving is tried for every grade that fits, and an older file is left alone by any other.
-  claim (io.save_or_print called) == report.fits_decimals(regrade.grade, decimals)
+fn save_grade(file: cli.File, proposed: Grid, grade: Grid, decimals: Decimals) {
+  // The shift is never what keeps a grade from being saved.
+  proved require report.fits_decimals(grade, decimals) == report.fits_decimals(proposed, decimals)
 
-  if report.first_too_fine(regrade.grade, decimals) is some((metres, position)) {
+  // Saving is tried for every grade that fits, and an older file is left alone by any other.
+  claim (io.save_or_print called) == report.fits_decimals(grade, decimals)
+
+  if report.first_too_fine(proposed, decimals) is some((metres, position)) {
     fail Failure {
       exit_code: bad_grids,
-      message: "after a shift of {regrade.shift} m, the grade at {position} is {metres} m, "
-        + "and --grade-decimals {decimals} would change it "
-        + "(use more decimals, or levels and a limit that fit)",
+      message: "the proposed elevation at {position} is {metres} m, "
+        + "and --grade-decimals {decimals} would change it (use more decimals, or levels that fit)",
     }
   }
 
-  text = report.grid_csv(regrade.grade, decimals)
+  text = report.grid_csv(grade, decimals)
   io.save_or_print(file.path(), add => add(text)) catch e { fail unsaved(e) }
 }
 

@@ -458,23 +458,11 @@ test "a limit in whole centimetres gives a grade that can be saved in them" with
   })
 }
 
-test "a shift may be finer than the decimals, if the shifted grade isn't" with scenarios {
-  with_site("11,9", "10.003,10.003", () => {
-    expect_balanced(
-      "{even_soil} {saving} --grade-decimals 1",
-      "haul,1,1,1,2,10.00,200000,100.000,125.000,100.000\n",
-      "Lowered the grade by 0.003 m.",
-    )
-    expect scenarios.read_file("grade") == "10.0,10.0\n"
-  })
-}
-
 test "a grade that would have to be rounded is refused, and the older one is kept" with scenarios {
-  (existing, proposed, decimals, shift, column, metres) = each(
-    ("11,9,10", "10,10,10", 2, "-0.053", 1, "9.947"),         // The best shift is too fine.
-    ("10,10,10", "10.5,10.55,10", 1, "-0.500", 2, "10.050"),  // So is a movable cell,
-    ("10,10,10.25", "10,10,10.25", 1, "0.000", 3, "10.250"),  // a fixed one,
-    ("10,NA,10", "10,-0.004,10", 2, "0.000", 2, "-0.004"),    // or a skipped one.
+  (existing, proposed, decimals, column, metres) = each(
+    ("10,10,10", "10.5,10.55,10", 1, 2, "10.550"),   // A movable cell is too fine,
+    ("10,10,10.25", "10,10,10.25", 1, 3, "10.250"),  // or a fixed one,
+    ("10,NA,10", "10,-0.004,10", 2, 2, "-0.004"),    // or a skipped one.
   )
   with_site(existing, proposed, () => {
     scenarios.write_file("movable", "1,1,0\n")
@@ -483,11 +471,19 @@ test "a grade that would have to be rounded is refused, and the older one is kep
       "existing proposed {options} {saving} --missing skip --movable movable "
         + "--grade-decimals {decimals}",
       1,
-      "after a shift of {shift} m, the grade at row 1, column {column} is {metres} m, and "
-        + "--grade-decimals {decimals} would change it "
-        + "(use more decimals, or levels and a limit that fit)",
+      "the proposed elevation at row 1, column {column} is {metres} m, and "
+        + "--grade-decimals {decimals} would change it (use more decimals, or levels that fit)",
     )
     expect scenarios.read_file("grade") == "older\n"
+  })
+}
+
+test "levels that are too fine aren't lowered to fit" with scenarios {
+  with_site("10,10", "10.003,10.003", () => {
+    result =
+      run_command("existing proposed {options} --max-lower 1 --save-grade grade --grade-decimals 2")
+    expect result.exit_code == 1 and result.stdout == "" and scenarios.read_file("grade") is none
+    expect result.stderr.contains("row 1, column 1")
   })
 }
 

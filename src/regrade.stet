@@ -7,7 +7,7 @@ import ./soil { Micrograms, Soil }
 // Made by `Regrade.new`.
 pub type Regrade {
   pub readonly shift: Metres,     // It's negative if the grade was lowered.
-  pub readonly is_limited: Bool,  // A shift that isn't allowed would balance the site better.
+  pub readonly is_limited: Bool,  // Whole steps that aren't allowed would balance it better.
   pub readonly grade: Grid,       // The proposed grid, with the shift.
   pub readonly site: Site,        // The site at that grade, for `Plan.new`.
 }
@@ -45,7 +45,7 @@ spec fn cells_of(existing: Grid, proposed: Grid, movable: Grid?) -> [Cell] {
   })
 }
 
-// Shifts the grade by the whole millimetres that leave the least mass to bring in or haul away. It
+// Shifts the grade by the whole steps that leave the least mass to bring in or haul away. It
 // stays within `limits`, and raises no cell to above 9000 m and lowers none to below -900 m.
 //
 // `movable` has 1 where the grade may move, and 0 where it's fixed. Without it, all of it may move.

@@ -1,5 +1,5 @@
 import random
-import ./shift { Limit }
+import ./shift { Limit, Step }
 
 const clay = Soil { bank: 1800, loose: 1440, compacted: 2000 }
 const sand = Soil { bank: 2000, loose: 1600, compacted: 2000 }
@@ -64,6 +64,17 @@ test "the limit on mass applies to the shifted grade alone" {
   expect strip([1, -1], [0, 0], heaviest) fails SiteError.too_much_soil
 }
 
+test "whole steps stop short of the limits of real ground, and of the widest limits" {
+  limits = Limits { ..wide, step: :decimetre }
+  expect regrade("9000,9000", "8999.85,8999", limits).outcome() == (0.1, true)
+  expect regrade("-900,-900", "-899.85,-899", limits).outcome() == (-0.1, true)
+
+  (top, bottom) = (Grid.of_rows([[vast]]), Grid.of_rows([[-vast]]))
+  light = Soil { bank: 1, loose: 1, compacted: 1 }
+  expect Regrade.new(bottom, top, 0.001, light, limits).outcome() == (0.007 - vast, true)
+  expect Regrade.new(top, bottom, 0.001, light, limits).outcome() == (vast - 0.007, true)
+}
+
 test "a site is refused as it is without balancing" {
   expect regrade("1,2", "1\n2") fails SiteError.different_shapes(_, _)
   expect regrade("NA,1", "1,NA") fails SiteError.every_cell_missing
@@ -111,16 +122,17 @@ type Density = Int where 1 <= it <= 4  // So few make ties common.
 // The model tries each shift in turn, and has `Site.new` weigh the site at that grade.
 test "the shift is the best of all that are allowed" (
   length: Length,
-  max_raise: Reach,
-  max_lower: Reach,
+  steps_up: Reach,
+  steps_down: Reach,
   bank: Density,
   compacted: Density,
   seed: u32,
 ) {
   var rng = random.new(seed)
-  level = each(-900_000, 0, 9_000_000) + rng.between(-15, 15)
+  (step, size) = each((Step.millimetre, 1), (Step.centimetre, 10), (Step.decimetre, 100))
+  level = each(-900_000, 0, 9_000_000) + rng.between(-15 * size, 15 * size)
   elevations = List<Metres?>.filled_by(2 * length, _ => {
-    if rng.chance(0.1) { none } else { Metres.units(level + rng.between(-10, 10)) }
+    if rng.chance(0.1) { none } else { Metres.units(level + rng.between(-10 * size, 10 * size)) }
   })
 
   (before, after) = (elevations[..length], elevations[length..])
@@ -128,7 +140,8 @@ test "the shift is the best of all that are allowed" (
   existing = Grid.of_rows([copy before])
   movable = Grid.of_rows([List<Metres?>.filled_by(length, at => if moves[at] { 1 } else { 0 })])
   soil = Soil { bank, loose: 1, compacted }
-  limits = Limits { max_raise: Metres.units(max_raise), max_lower: Metres.units(max_lower) }
+  (max_raise, max_lower) = (steps_up * size + rng.below(size), steps_down * size + rng.below(size))
+  limits = Limits { max_raise: Metres.units(max_raise), max_lower: Metres.units(max_lower), step }
   found = Regrade.new(
     existing,
     Grid.of_rows([copy after]),
@@ -148,7 +161,8 @@ test "the shift is the best of all that are allowed" (
 
   // For each shift, the mass that it leaves, its distance from 0, and itself.
   var allowed = List<(i128, Int, Int)>(), others = List<i128>()
-  for shift in -150..=150 {
+  for steps in -150..=150 {
+    shift = steps * size
     var grade = copy after, is_allowed = -max_lower <= shift <= max_raise
     for at in 0..length {
       if moves[at] and after[at] is some(metres) {

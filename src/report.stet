@@ -1,6 +1,6 @@
 // Words a plan: its moves and its grade as CSV, and its totals as a table.
 import unicode
-import /cutfill { Grid, Metres, Move, Place, Plan, Position, Quantity, Regrade, Site }
+import /cutfill { Grid, Metres, Move, Place, Plan, Position, Quantity, Regrade, Site, Step }
 
 pub const moves_header =
   "kind,from_row,from_column,to_row,to_column,distance_m,mass_kg,bank_m3,loose_m3,compacted_m3\n"
@@ -89,7 +89,7 @@ pub fn first_too_fine(grid: Grid, decimals: Decimals) -> (Metres, Position)? {
   claim if decimals == 3 { result is none }
 
   for cell, elevation in grid.elevations {
-    if elevation is some(metres) and metres.units % step_millimetres(decimals) != 0 {
+    if elevation is some(metres) and metres.units % step_of(decimals).millimetres != 0 {
       return (metres, grid.shape.position(cell))
     }
   }
@@ -97,10 +97,11 @@ pub fn first_too_fine(grid: Grid, decimals: Decimals) -> (Metres, Position)? {
   none
 }
 
-table step_millimetres(decimals: Decimals) -> Int {
-  1    => 100
-  2    => 10
-  else => 1
+// The smallest step that can be written with that many decimals.
+pub table step_of(decimals: Decimals) -> Step {
+  1    => :decimetre
+  2    => :centimetre
+  else => :millimetre
 }
 
 // A missing elevation is `NA`, since a blank line could be taken for spacing.

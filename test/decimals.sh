@@ -21,6 +21,6 @@ sed '$ s/0$/1/' proposed.csv > finer.csv
 code=0
 "$PROGRAM" existing.csv finer.csv "$@" > moves.csv 2> totals || code=$?
 [ "$code" = 1 ] || { echo "expected exit code 1, but got $code: $(cat totals)"; exit 1; }
-grep -q 'row 1000, column 1000 is 9.981 m' totals || { cat totals; exit 1; }
+grep -q 'row 1000, column 1000 is 9.731 m' totals || { cat totals; exit 1; }
 [ ! -s moves.csv ] || { echo "moves were printed though the run was refused"; exit 1; }
 cmp grade.csv existing.csv

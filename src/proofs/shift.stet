@@ -21,35 +21,37 @@ proof fn best_of_neighbours_is_best(
   highest: Int,
   shift: Int,
 ) {
+  spec step = limits.step
+  spec below = shift - step.millimetres
+  spec above = shift + step.millimetres
+
   require cells.any(cell => cell.can_balance())
   require every other: i128 {
-    is_allowed(cells, limits, other) == (lowest <= other <= highest)
+    is_allowed(cells, limits, other) == (is_whole(other, step) and lowest <= other <= highest)
   }
 
   require Int.min_value() <= lowest <= shift <= highest <= Int.max_value()
-  require shift == lowest or prefers_next(cells, soil, shift - 1)
-  require shift == highest or not prefers_next(cells, soil, shift)
+  require is_whole(shift, step)
+  require shift == lowest or prefers_next(cells, soil, step, below)
+  require shift == highest or not prefers_next(cells, soil, step, shift)
+
   claim is_best(cells, soil, limits, shift)
   claim is_held_back(cells, soil, limits, shift)
-    == (pair_surplus(cells, soil, shift) > 0 or pair_surplus(cells, soil, shift - 1) < 0)
+    == (pair_surplus(cells, soil, step, shift) > 0 or pair_surplus(cells, soil, step, below) < 0)
 
-  surplus_falls(cells, soil, shift - 1, shift)
-  surplus_falls(cells, soil, shift, shift + 1)
+  surplus_falls(cells, soil, below, shift)
+  surplus_falls(cells, soil, shift, above)
   prove every other: i128 {
-    if other > shift + 1 {
-      surplus(cells, soil, other) < surplus(cells, soil, shift + 1)
-    }
+    if other > above { surplus(cells, soil, other) < surplus(cells, soil, above) }
   } by {
     // Further up, as further down, a shift only goes on the way that its neighbour went.
-    if other > shift + 1 { surplus_falls(cells, soil, shift + 1, other) }
+    if other > above { surplus_falls(cells, soil, above, other) }
   }
 
   prove every other: i128 {
-    if other < shift - 1 {
-      surplus(cells, soil, other) > surplus(cells, soil, shift - 1)
-    }
+    if other < below { surplus(cells, soil, other) > surplus(cells, soil, below) }
   } by {
-    if other < shift - 1 { surplus_falls(cells, soil, other, shift - 1) }
+    if other < below { surplus_falls(cells, soil, other, below) }
   }
 }
 
