@@ -592,3 +592,26 @@ test "with fewer decimals, the shift is the best in whole centimetres or decimet
     expect scenarios.read_file("grade") == saved
   })
 }
+
+test "a header of column numbers isn't planned as ground" with scenarios {
+  missing = each("refuse", "skip")
+  with_site("0,1,2\n11,10.5,10", "0,1,2\n10,10,10", () => {
+    expect_refusal(
+      "existing proposed {options} --max-raise 1 --missing {missing}",
+      1,
+      "existing: the first line looks like a header of column numbers "
+        + "(remove it, or if it's ground, write 0.0 for 0)",
+    )
+  })
+}
+
+test "levels that count up are ground if they have decimal points" with scenarios {
+  with_site("0.0,1.0,2.0\n11,9,10", "0.0,1.0,2.0\n10,10,10", () => {
+    result = run_command("existing proposed {options}")
+    expect result.exit_code == 0 and result.stderr.contains("bring in 13.889 loose")
+    expect result.stdout
+      == header
+        + "haul,2,1,2,2,10.00,180000,100.000,125.000,90.000\n"
+        + "import,,,2,2,,20000,11.111,13.889,10.000\n"
+  })
+}
