@@ -117,3 +117,41 @@ test "damaged input is read or refused, and never panics" (position: u16, new_by
   if new_byte is some(byte) { input[at] = byte } else { input.truncate(at) }
   _ = Grid.from_csv(input.utf8_lossy()) catch _ { return }
 }
+
+type Flaw = no_flaw | one_row | two_numbers | decimal_point | miscount | from_one | two_blanks | gap
+
+// A header is written in any of the ways that an export might, and each flaw makes it ground.
+test "a first line is refused just if it numbers the columns, and is otherwise kept" (
+  side: Side,
+  has_corner: Bool,
+  seed: u32,
+) {
+  var rng = random.new(seed)
+  flaw = each(Flaw.all)
+  count = if flaw is :two_numbers { 2 } else { side + 2 }
+  var cells = List.filled_by(count, at => "{if flaw is :from_one { at + 1 } else { at }}")
+  at = rng.below(count)
+  match flaw {
+    :decimal_point => cells[at].add(".0")
+    :miscount => cells[at] = "{at + 1}"
+    :two_blanks => cells = ["", ""] + cells
+    :gap => cells.insert(at + 1, "")
+    else => {}
+  }
+
+  if has_corner { cells.insert(0, "") }
+  line = cells.map(cell => [cell, " {cell} ", "\"{cell}\""][rng.below(3)]).join(",")
+  ending = ["\n", "\r\n", "\n\n"][rng.below(3)]
+  var text = "{if rng.chance(0.5) { byte_order_mark } else { "" }}{line}{ending}"
+  if flaw is not :one_row {
+    text.add("{List.filled(cells.size, "10").join(",")}{ending}".repeat(rng.between(1, 3)))
+  }
+
+  grid = Grid.from_csv(text) catch e {
+    expect flaw is :no_flaw and "{e}".contains("header")
+    return
+  }
+
+  expect flaw is not :no_flaw
+  expect grid.elevations[..cells.size] == cells.map(cell => Metres.read(cell))
+}
