@@ -57,3 +57,5 @@ None.
 - A proposed elevation that needs more than `--grade-decimals` is refused even in a fixed or a skipped
   cell. The existing elevations may be finer.
 - A library caller's step only chooses the shift. Proposed elevations that are finer are accepted.
+- A header's numbers may have quotes, spaces, signs or leading zeros. A line that ends in a blank
+  cell, as `0,1,2,` does, isn't one. Blank lines don't count as rows below it.

@@ -29,6 +29,10 @@ grade until the site balances.
 
 - **Grids** are CSV files of the same shape, with no header. Each number is the elevation of a whole
   square cell, in metres, and is rounded to the millimetre.
+- **A header** of column numbers is refused: a first line that counts `0,1,2` and so on to its end,
+  with three numbers or more, no decimal points and a row below it. One blank cell may come first. If
+  that line is ground, write `0.0,1.0,2.0`. Other numbered headers, such as `1,2,3` or `0,1`, row
+  numbers and lists of x,y,z points are still read as ground, so take them out first.
 - **Densities** are whole kg/m³. Soil is never heavier in the truck than in the ground, so `--loose`
   is refused if it's greater than `--bank` or `--compacted`. Compacted may be lighter than bank, as
   it is for rock, so swapping those two can't be caught.
@@ -230,8 +234,8 @@ The command:
   as with `.units` or `from_decimal`.
 - **That a plan can't be mixed with another site.** The compiler enforces it, and test/sites.sh checks
   that it refuses to measure a plan on one, or to give a plan its moves or distances.
-- **Reading CSV:** that each number lands in its own row and column, how it's rounded, and which
-  cells count as missing.
+- **Reading CSV:** that each number lands in its own row and column, how it's rounded, which
+  cells count as missing, and which first lines are refused as headers.
 - **All that the command prints.** Each move, volume, distance and total is read back and checked, on
   generated sites of up to 5 by 5, and on one of a million cells.
 - **That planning the saved grade gives the same moves and masses.** That's compared on generated sites

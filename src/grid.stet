@@ -57,6 +57,7 @@ pub type GridError =
   | empty
   | ragged(row: Int, cells: Size, expected: Size)
   | not_an_elevation(Position)
+  | header
 
 pub GridError is Shown {
   fn text(self) -> Text {
@@ -65,6 +66,8 @@ pub GridError is Shown {
       :ragged(row, cells, expected) =>
         "row {row} has {cells.with_noun("cell", "cells")}, but row 1 has {expected}"
       :not_an_elevation(position) => "{position} isn't an elevation in metres"
+      :header => "the first line looks like a header of column numbers "
+        + "(remove it, or if it's ground, write 0.0 for 0)"
     }
   }
 }
@@ -149,19 +152,23 @@ internal spec fn is_all_ground(elevations: [Metres?]) -> Bool {
 const byte_order_mark = "\u{feff}"
 
 // Reads a line of elevations for each row, with no header, and rounds them to the millimetre. One
-// that's then below -900 m or above 9000 m is missing.
+// that's then below -900 m or above 9000 m is missing. A header that counts 0,1,2 is refused.
 pub fn Grid.from_csv(text: Str) -> Grid fails GridError | csv.ParseError {
   // However it's written, no number outside the limits is taken for ground.
   claim if succeeds { is_all_ground(result.elevations) }
 
   var reader = csv.reader_with_blank_lines(text.trim_prefix(byte_order_mark), ',')
-  var rows = List<List<Metres?>>()
+  var rows = List<List<Metres?>>(), has_header = false
   while reader.next() {
     invariant every earlier in rows { is_all_ground(earlier) }
 
     // In a grid with one column, a blank line is a missing elevation. In any other, it's spacing.
     is_blank = reader.row.size == 1 and reader.row[0].is_blank()
     if is_blank and rows.first() is some(first) and first.size > 1 { continue }
+
+    // Only a line with a row below it can be a header.
+    if has_header { fail :header }
+    has_header = rows.is_empty() and numbers_columns(reader.row)
 
     var row = List<Metres?>()
     for at, cell in reader.row {
@@ -172,6 +179,17 @@ pub fn Grid.from_csv(text: Str) -> Grid fails GridError | csv.ParseError {
   }
 
   Grid.of_rows(rows)
+}
+
+// Whether a line counts 0,1,2 and so on, as an export's header does. That has a blank corner if the
+// rows are numbered too.
+fn numbers_columns(line: [Text]) -> Bool {
+  numbers = if line.first() is some(corner) and corner.is_blank() { line[1..] } else { line }
+  for at, cell in numbers {
+    if cell.has('.') or cell.trim().to_float() != F64(at) { return false }
+  }
+
+  numbers.size >= 3
 }
 
 // Where it has no data, survey software writes a number that no ground could have. No list of those

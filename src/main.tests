@@ -288,6 +288,11 @@ test "a bad movable grid is refused" with scenarios {
   (marks, message) = each(
     ("1,2", "the movable grid has neither 1 nor 0 at row 1, column 2"),
     ("NA,1", "the movable grid has neither 1 nor 0 at row 1, column 1"),
+    (
+      "0,1,2\n1,1,1",
+      "movable: the first line looks like a header of column numbers "
+        + "(remove it, or if it's ground, write 0.0 for 0)",
+    ),
     ("1,yes", "movable: row 1, column 2 isn't 1 or 0"),
     ("1\n1", "the movable grid has 2 rows of 1, but the other grids have 1 row of 2"),
     ("0,0", "no cell is movable, or every movable cell has a missing elevation"),
