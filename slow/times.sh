@@ -39,4 +39,12 @@ try_site terrace 1000 1000 60 'column < 500 ? 100 : -100'
 try_site road 100000 10 5 'column < 5 ? 100 : -100'
 try_site scattered 1000 1000 420 'within(1000)'
 try_site furrows 300 300 12 '(column % 2 ? 100 : -100) + within(10)'
+
+# This has a stricter limit of its own.
+(
+  script=$(realpath "$(dirname "$0")/../test/slopes.sh")
+  PROGRAM=$(realpath "$program")
+  cd "$folder"
+  PROGRAM=$PROGRAM SLOPES=40 "$script"
+) || exit_code=1
 exit $exit_code

@@ -1,5 +1,6 @@
 #!/bin/sh
-# Balances and plans one even slope of a million cells, which may take 30 s.
+# Balances and plans one even slope of a million cells, which may take 30 s whichever way it runs.
+# SLOPES says how many directions to draw, and slow/times.sh asks for more.
 set -eu
 
 # RISE is an awk expression for a cell's height above the level grade, in metres.
@@ -30,5 +31,21 @@ expect_short_hauls() {
   ' totals || { echo "$slope: long hauls"; cat totals; exit 1; }
 }
 
-try_slope '0.02 * row - 10'
-expect_short_hauls
+for along in row column '(999 - row)' '(999 - column)'; do
+  try_slope "0.02 * $along - 10"
+  expect_short_hauls
+done
+
+# A slope that's a little off a row, a column or a diagonal is the hardest, so most are drawn there.
+awk -v count="${SLOPES:-3}" '
+  # Each awk has its own rand(), and this gives the same slopes on all of them.
+  function fraction() { seed = (seed * 16807) % 2147483647; return seed / 2147483647 }
+  BEGIN {
+    seed = 1
+    while (count--) {
+      angle = int(8 * fraction()) * atan2(1, 1) + (fraction() - 0.5) * 10 ^ (-4 * fraction())
+      rise = 0.1 * 10 ^ (-3 * fraction())
+      printf "%.9f * (row - 499.5) + %.9f * (column - 499.5)\n", rise * cos(angle), rise * sin(angle)
+    }
+  }' > slopes
+while read -r rise; do try_slope "$rise"; done < slopes
