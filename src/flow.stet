@@ -5,6 +5,7 @@
 // is a plan. Swapping one edge at a time for a better one makes it a cheap plan.
 import random
 import ./grid { Shape }
+import ./routes { routes_along }
 
 internal type FlowTree {
   shape: Shape,
@@ -32,11 +33,20 @@ fn length_of(down: Int, across: Int) -> Int {
     else panic("a grid that fits in memory isn't that wide")
 }
 
+fn length_between(shape: Shape, first: Size, second: Size) -> Int {
+  (from, to) = (shape.position(first), shape.position(second))
+  length_of(to.row - from.row, to.column - from.column)
+}
+
 data Step { down: Int, across: Int, length: Int }
 
 // The 16 moves of a chess king and knight. No direction is more than 13.3° from one of them, so a
 // path of these steps is at most 1 / cos(13.3°), or 2.8%, longer than the straight line.
 const steps: List<Step> = list_steps()
+
+// Those that lead to an earlier cell, and those that lead to a later one.
+const backward_steps: List<Step> = steps.filter(step => (step.down, step.across) < (0, 0))
+const forward_steps: List<Step> = steps.filter(step => (step.down, step.across) > (0, 0))
 
 fn list_steps() -> List<Step> {
   var found = List<Step>()
@@ -58,17 +68,24 @@ const near_enough = 1.002
 // A check takes about as long as two passes.
 const passes_per_check = 8
 
+// A coarser grid's answer is often near enough already, and on a grid this large, that saves much.
+// A smaller one gets some passes anyway, which also leave a better start for a finer one.
+const cells_to_check_first = 500_000
+
 // `excess` is each cell's cut less its fill. What's left over in all leaves the site.
 internal fn FlowTree.cheap(shape: Shape, excess: [i128]) -> FlowTree {
   require excess.size == shape.rows * shape.columns and excess.sum() >= 0
 
   var tree = FlowTree.new(shape, first_parents(shape, excess), excess)
-  var passes = 0
-  while tree.improve() {
-    passes += 1
-    if passes % passes_per_check == 0 and tree.cost() <= tree.lower_bound(excess) * near_enough {
-      break
+  var passes = 0, bound = 0.0
+  loop {
+    if passes % passes_per_check == 0 and (passes > 0 or excess.size >= cells_to_check_first) {
+      bound = max(bound, tree.lower_bound(excess))
+      if tree.haul_cost(excess) <= bound * near_enough { break }
     }
+
+    if not tree.improve() { break }
+    passes += 1
   }
 
   tree
@@ -104,10 +121,7 @@ fn first_parents(shape: Shape, excess: [i128]) -> List<Size> {
 fn FlowTree.new(shape: Shape, take parent: List<Size>, excess: [i128]) -> FlowTree {
   root = parent.size
   length = List.filled_by(root, cell => {
-    if parent[cell] == root { return 0 }
-    from = shape.position(cell)
-    to = shape.position(parent[cell])
-    length_of(to.row - from.row, to.column - from.column)
+    if parent[cell] == root { 0 } else { length_between(shape, cell, parent[cell]) }
   })
 
   var flow = copy excess
@@ -137,7 +151,8 @@ internal fn leaves_first(parent: [Size]) -> List<Size> {
 // What it costs to send a little more soil from a cell to its parent. Against the flow, that's a
 // saving.
 fn FlowTree.cost_up(self, cell: Size) -> Int {
-  if @flow[cell] >= 0 { @length[cell] } else { -@length[cell] }
+  direction = if @flow[cell] >= 0 { 1 } else { -1 }  // Multiplying is quicker than branching.
+  direction * @length[cell]
 }
 
 // What it costs to send a little more soil from each node to the root, along the tree.
@@ -181,12 +196,14 @@ fn FlowTree.improve(edit self) -> Bool {
 data Shortcut { to: Size, length: Int, cost: Int }
 
 // The cheapest way to the root that starts with one step, or that leaves the site at once for free.
-fn best_shortcut(shape: Shape, costs: [Int], cell: Size) -> Shortcut {
+inline fn best_shortcut(shape: Shape, costs: [Int], cell: Size, tried: [Step] = steps) -> Shortcut {
   row = cell / shape.columns
   column = cell % shape.columns
   var best = Shortcut { to: costs.size - 1, length: 0, cost: 0 }
-  for step in steps {
-    if 0 <= row + step.down < shape.rows and 0 <= column + step.across < shape.columns {
+  is_inside = 2 <= row < shape.rows - 2 and 2 <= column < shape.columns - 2
+  for step in tried {
+    if is_inside
+        or (0 <= row + step.down < shape.rows and 0 <= column + step.across < shape.columns) {
       to = cell + step.down * shape.columns + step.across
       cost = step.length + costs[to]
       if cost < best.cost { best = Shortcut { to, length: step.length, cost } }
@@ -196,10 +213,14 @@ fn best_shortcut(shape: Shape, costs: [Int], cell: Size) -> Shortcut {
   best
 }
 
-// Mass times length, over all the edges.
-fn FlowTree.cost(self) -> F64 {
+// Mass times length, over the straight hauls that the tree stands for. Its own edges cost more, as
+// they may gather a slope's soil into a few streams, and those detours take many passes to undo.
+fn FlowTree.haul_cost(self, excess: [i128]) -> F64 {
   var total = 0.0
-  for cell, flow in @flow { total += F64(flow.abs()) * F64(@length[cell]) }
+  for route in routes_along(@parent, excess) {
+    total += F64(route.mass) * F64(length_between(@shape, route.from, route.to))
+  }
+
   total
 }
 
@@ -207,19 +228,32 @@ fn FlowTree.cost(self) -> F64 {
 // is left, any move is at least as long as the drop in cost between its ends.
 fn FlowTree.lower_bound(self, excess: [i128]) -> F64 {
   var costs = @costs_to_root()
+  remove_shortcuts(@shape, edit costs)
 
-  // Two sweeps are enough, since a shortest path can take all of its forward steps first.
-  for cell in 0..excess.size {
-    costs[cell] = min(costs[cell], best_shortcut(@shape, costs, cell).cost)
+  // That's still so if the other cells' costs then fall as far as those of the cut allow, and the
+  // bound is tighter. Upside down, that's the same job again.
+  lowest = costs.min() else panic("the root has a cost")
+  for cell, mass in excess {
+    costs[cell] = if mass > 0 { lowest - costs[cell] } else { 0 }
   }
 
-  for cell in reverse 0..excess.size {
-    costs[cell] = min(costs[cell], best_shortcut(@shape, costs, cell).cost)
-  }
+  remove_shortcuts(@shape, edit costs)
 
   var total = 0.0
-  for cell, mass in excess { total += F64(mass) * F64(costs[cell]) }
+  for cell, mass in excess { total += F64(mass) * F64(lowest - costs[cell]) }
   total
+}
+
+// Two sweeps are enough, since a shortest path can take all of its forward steps first.
+fn remove_shortcuts(shape: Shape, edit costs: [Int]) {
+  cells = costs.size - 1
+  for cell in 0..cells {
+    costs[cell] = min(costs[cell], best_shortcut(shape, costs, cell, backward_steps).cost)
+  }
+
+  for cell in reverse 0..cells {
+    costs[cell] = min(costs[cell], best_shortcut(shape, costs, cell, forward_steps).cost)
+  }
 }
 
 // The nearest node that's at or above both of these. They take turns to climb, so that a near one
@@ -261,19 +295,20 @@ fn FlowTree.try_shortcut(edit self, edge: Edge) {
 fn FlowTree.divert(edit self, edge: Edge, top: Size) -> Edge? {
   Edge { from, to, length } = edge
 
+  // Late in the search, nearly every edge fails this, so it gets a quick walk of its own.
+  if @cost_up_to(from, top) - @cost_up_to(to, top) <= length { return none }
+
   // Among edges that empty together, the one that's dropped is the last on the way from `top` down
   // to `from`, over to `to` and back up. That's Cunningham's rule, which makes the search end.
-  var saving = -length, amount = i128.max_value(), dropped = top, is_above_from = true
+  var amount = i128.max_value(), dropped = top, is_above_from = true
   var cell = from
   while cell != top {
-    saving += @cost_up(cell)
     if 0 <= @flow[cell] < amount { (amount, dropped) = (@flow[cell], cell) }
     cell = @parent[cell]
   }
 
   cell = to
   while cell != top {
-    saving -= @cost_up(cell)
     if 0 < -@flow[cell] <= amount {
       (amount, dropped, is_above_from) = (-@flow[cell], cell, false)
     }
@@ -281,7 +316,6 @@ fn FlowTree.divert(edit self, edge: Edge, top: Size) -> Edge? {
     cell = @parent[cell]
   }
 
-  if saving <= 0 { return none }
   @add_flow(from, top, -amount)
   @add_flow(to, top, amount)
   upward = Edge { from: dropped, to: @parent[dropped], length: @length[dropped] }
@@ -292,6 +326,17 @@ fn FlowTree.divert(edit self, edge: Edge, top: Size) -> Edge? {
     @rehang(to, from, -amount, length, dropped)
     upward
   }
+}
+
+// What it costs to send a little more soil from `start` up to `top`.
+fn FlowTree.cost_up_to(self, start: Size, top: Size) -> Int {
+  var cost = 0, cell = start
+  while cell != top {
+    cost += @cost_up(cell)
+    cell = @parent[cell]
+  }
+
+  cost
 }
 
 fn FlowTree.add_flow(edit self, start: Size, top: Size, amount: i128) {

@@ -2,6 +2,13 @@ import random
 
 type Side = Int where 1 <= it <= 24
 
+// Mass times length, over all the edges.
+fn FlowTree.cost(self) -> F64 {
+  var total = 0.0
+  for cell, flow in @flow { total += F64(flow.abs()) * F64(@length[cell]) }
+  total
+}
+
 // The search only stops early on sites that take many passes, so this tries the bound at every one.
 test "the lower bound is never above the least cost, and meets it in the end" (
   rows: Side,
@@ -21,10 +28,23 @@ test "the lower bound is never above the least cost, and meets it in the end" (
 
   least = tree.cost()
   expect bounds.all(bound => bound <= least) and bounds.last() == least
-  expect FlowTree.cheap(shape, excess).cost() <= least * 1.002
+  expect FlowTree.cheap(shape, excess).haul_cost(excess) <= least * 1.002
 }
 
-// This and the test above are the two halves of the argument that the 3% bound holds at any size.
+// The lower bound rests on this.
+test "two sweeps leave no shortcut, whatever the costs" (rows: Side, columns: Side, seed: u32) {
+  var rng = random.new(seed)
+  shape = Shape { rows, columns }
+  var costs = List.filled(rows * columns + 1, 0)
+  for _ in 0..rng.between(1, 20) {
+    costs[rng.below(rows * columns)] = rng.between(-1 << 22, 1 << 20)
+  }
+
+  remove_shortcuts(shape, edit costs)
+  for cell in 0..rows * columns { expect costs[cell] <= best_shortcut(shape, costs, cell).cost }
+}
+
+// This and the tests above are the two halves of the argument that the 3% bound holds at any size.
 test "in any direction, the detour of the steps and an early stop come to under 3%" {
   side = 81
   shape = Shape { rows: side, columns: side }

@@ -3,7 +3,7 @@ import ./flow { FlowTree, leaves_first }
 import ./site { Site }
 
 // From a cut cell to a fill cell.
-internal data Route { from: Size, to: Size }
+internal data Route { from: Size, to: Size, mass: i128 }
 
 // If each route in turn carries all that it can, just the shortage or the surplus is left.
 internal fn short_routes(site: Site) -> List<Route> {
@@ -14,14 +14,14 @@ internal fn short_routes(site: Site) -> List<Route> {
   if sign == 1 {
     routes
   } else {
-    routes.map(route => Route { from: route.to, to: route.from })
+    routes.map(route => Route { ..route, from: route.to, to: route.from })
   }
 }
 
 // Pairs cells within each branch, and passes what's left of them up to its parent. So each edge is
 // crossed by just the tree's flow, and a straight haul is never longer than its way through the
 // tree.
-fn routes_along(parent: [Size], excess: [i128]) -> List<Route> {
+internal fn routes_along(parent: [Size], excess: [i128]) -> List<Route> {
   var left = copy excess, routes = List<Route>()
 
   // For each branch, its cells that are yet to be paired. They're either all cut or all fill.
@@ -34,10 +34,10 @@ fn routes_along(parent: [Size], excess: [i128]) -> List<Route> {
         and here.last() is some(b)
         and left[a].sign() != left[b].sign() {
       (from, to) = if left[a] > 0 { (a, b) } else { (b, a) }
-      routes.push(Route { from, to })
-      amount = min(left[from], -left[to])
-      left[from] -= amount
-      left[to] += amount
+      mass = min(left[from], -left[to])
+      routes.push(Route { from, to, mass })
+      left[from] -= mass
+      left[to] += mass
       if left[a] == 0 { _ = arriving.pop() }
       if left[b] == 0 { _ = here.pop() }
     }
