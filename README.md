@@ -93,7 +93,9 @@ first column is a road, which stays put:
   cell that isn't skipped.
 - **`--save-grade`** writes the grade that was planned, with `NA` where the proposed elevation is
   missing. It replaces any file of that name, unless the run is refused. If it can't be written, no
-  moves or totals are printed.
+  moves or totals are printed. It's refused, as a bad option, if by any path or link it names one of
+  the run's grids, or the file that the moves or the totals are redirected to. `/dev/stdout`,
+  `/dev/stderr`, a pipe or a device can take the grade.
 - **`--grade-decimals`** is 1, 2 or 3, and needs `--save-grade`. Each saved elevation has exactly that
   many decimals, as in `10.00` and `-0.50`, or 3 if it's left out. With 2, the shift is the best of
   whole centimetres, and with 1, of whole decimetres. Nothing is rounded, since the stakes would then
@@ -227,8 +229,9 @@ The command:
   exact solver on dense sites of up to 11 by 11, and on sparse ones up to 1,500 cells long.
   test/hauls.sh compares it with sites that are built around a known best plan, up to 1,000 by 1,000
   and 200,000 cells long.
-- **Speed.** test/speed.sh allows a minute for each of its long strips, and slow/times.sh times the
-  kinds of ground in the table above. No bound is known for every site.
+- **Speed.** test/slopes.sh allows 30 s for each of its even slopes, test/speed.sh allows a minute for
+  each of its long strips, and slow/times.sh times the kinds of ground in the table above. No bound is
+  known for every site.
 - **That the kinds of volume can't be mixed.** The compiler enforces it, and test/volumes.sh checks
   that it refuses to pass, add, compare or cast one as another. A caller can still convert on purpose,
   as with `.units` or `from_decimal`.
@@ -244,6 +247,9 @@ The command:
 - **That each saved elevation has exactly the decimals that you asked for,** and that the shift is
   the best in their steps. That's checked on generated sites of up to 5 by 5, and test/decimals.sh
   checks the file on a million cells.
+- **That saving the grade never destroys a grid, the moves or the totals.** That's tried with paths,
+  links and hard links, and test/saving.sh tries redirected streams. The command can't see past a
+  pipe, so `--save-grade out.csv | tee out.csv` isn't caught.
 - That the limit on mass applies to the shifted grade alone, and that a crash leaves the older saved
   grade or the new one.
 - That the limit on mass is 9 trillion tonnes, and that rounding leaves the average haul between the
