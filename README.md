@@ -185,7 +185,7 @@ Grids and sites:
 Balancing, by `Regrade.new`:
 
 - The shift is an allowed one: whole steps, within your limits, that raise no cell to above
-  9000 m and lower none to below -900 m.
+  9000 m and lower none to below -900 m. That the steps are 1, 10 and 100 mm is only tested.
 - No other allowed shift leaves less mass to bring in or haul away. Of two that tie, you get the one
   nearer 0.
 - `is_limited` is true just when a shift of whole steps that isn't allowed would leave less.
