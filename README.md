@@ -57,8 +57,8 @@ The time depends on the ground. These are rough figures, for sites that nearly b
 | One even slope, whichever way it runs, or a terrace | under 1 s | 2 to 10 s |
 | Rolling | 1 s | 20 s |
 | A road along a hillside, 10 cells wide | | 5 s |
-| A level field with straight ditches, such as two rows in every 20 | 1 to 5 s | 4 minutes or more |
-| Scattered at random, or furrows one cell wide | 4 to 12 s | 3 minutes or more |
+| A level field with straight ditches, such as two rows in every 20 | 1 to 5 s | 2 to 4 minutes or more |
+| Scattered at random, or furrows one cell wide | 4 to 12 s | 3 to 6 minutes or more |
 
 ## Balancing a site
 

@@ -38,7 +38,7 @@ try_site rolling 1000 1000 20 '1000 * sin(column / 14) * cos(row / 20) + 500 * s
 try_site terrace 1000 1000 10 'column < 500 ? 100 : -100'
 try_site road 100000 10 5 'column < 5 ? 100 : -100'
 try_site ditches 1000 1000 240 'row % 20 < 2 ? -540 : 61'
-try_site scattered 1000 1000 180 'within(1000)'
+try_site scattered 1000 1000 360 'within(1000)'
 try_site furrows 300 300 12 '(column % 2 ? 100 : -100) + within(10)'
 
 # This has a stricter limit of its own.
