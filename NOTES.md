@@ -24,38 +24,42 @@ None.
 14. Saving the grade never destroys a grid that I gave, nor the moves or the totals.
 
 ## Other rules
-- A trip on or off the site counts the same for every cell, so only hauls within the site are
-  shortened.
-- Imported soil has the site's densities.
-- Lengths are in metres, and densities in kg/m³.
-- A density is at least 1 kg/m³, and has no upper limit. Densities may be equal.
-- If `--loose` is greater than both of the other densities, the message names `--bank`.
-- An elevation is rounded to the millimetre from about its first 15 digits, and a tie goes to the
-  even one.
+
+### Reading grids
+- An elevation is rounded from about its first 15 digits, and a tie goes to the even millimetre. A
+  movable grid's numbers are rounded in the same way, so `1.0` and `1.0004` are both 1.
 - A number outside the limits is a missing elevation however large it is, even `1e999`. `inf` isn't
-  a number, and is refused.
-- A cell's width is refused, and not rounded, if it isn't a whole number of millimetres.
-- A site whose cut or fill is over 9 trillion tonnes is refused, since its volumes might not fit.
-  When it's balanced, that goes by the shifted grade alone, and plays no part in choosing the shift.
+  a number, and is refused. A movable grid with a missing number is refused even with
+  `--missing skip`.
+- A blank line between rows, or after the last, is spacing, and so isn't a row below a header. But
+  before a grid's first row, or in a grid of one column, it's a row with one missing elevation.
+- A header's numbers may have quotes, spaces, signs or leading zeros. A line that ends in a blank
+  cell, as `0,1,2,` does, isn't one.
+
+### Options
+- A cell's width or a limit is refused, and not rounded, if it isn't a whole number of millimetres,
+  or is too large to hold (over about 9 × 10¹⁵ m).
+- A density is at least 1 kg/m³, and has no upper limit.
+- If `--loose` is greater than both of the other densities, the message names `--bank`.
+
+### Planning
+- A trip on or off the site counts the same for every cell, so only hauls within the site are
+  shortened. Imported soil has the site's densities.
 - A haul may cross a skipped cell.
-- A blank line between rows, or after the last, is spacing. But before a grid's first row, or in a
-  grid of one column, it's a row with one missing elevation.
 - Hauls are listed first, and then imports or exports. Their order isn't a schedule.
-- A limit of 0 turns balancing on too. Like a cell's width, a limit is refused if it isn't a whole
-  number of millimetres, or is too large to hold (over about 9 × 10¹⁵ m).
+
+### Balancing
+- A limit of 0 turns balancing on too.
+- The limit on mass plays no part in choosing the shift.
 - A skipped cell counts for nothing in the balance. If it's movable and only its existing elevation
   is missing, its grade still shifts, and so it can stop the shift at -900 m or 9000 m.
 - A library caller's grade that's already above 9000 m may be kept or lowered, and one that's below
   -900 m may be kept or raised.
-- The movable grid's numbers are rounded like elevations, so `1.0` and `1.0004` are 1. A missing one
-  is refused even with `--missing skip`.
-- The grade is saved before the hauls are planned, and stays saved if the moves can't be written.
-- `--save-grade` is checked before the grids are read. It's refused even as `/dev/stdout`, if that's
-  redirected to one of the grids.
-- A link to `/dev/stdout` or `/dev/stderr` counts as that stream. A longer chain of links counts as a
-  name for the file that the stream is redirected to, if there is one, and so is refused.
-- A proposed elevation that needs more than `--grade-decimals` is refused even in a fixed or a skipped
-  cell. The existing elevations may be finer.
 - A library caller's step only chooses the shift. Proposed elevations that are finer are accepted.
-- A header's numbers may have quotes, spaces, signs or leading zeros. A line that ends in a blank
-  cell, as `0,1,2,` does, isn't one. Blank lines don't count as rows below it.
+
+### Saving the grade
+- `--save-grade` is checked before the grids are read. The grade is saved before the hauls are
+  planned, and stays saved if the moves can't be written.
+- A link to `/dev/stdout` or `/dev/stderr` counts as that stream. A longer chain of links counts as a
+  name for the file that the stream is redirected to, if there is one, and so is refused. Even
+  `/dev/stdout` itself is refused if it's redirected to one of the grids.

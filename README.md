@@ -35,7 +35,10 @@ grade until the site balances.
   numbers and lists of x,y,z points are still read as ground, so take them out first.
 - **Densities** are whole kg/m³. Soil is never heavier in the truck than in the ground, so `--loose`
   is refused if it's greater than `--bank` or `--compacted`. Compacted may be lighter than bank, as
-  it is for rock, so swapping those two can't be caught.
+  it is for rock, so swapping those two can't be caught. The densities may be equal.
+- **The limit on mass** is 9 trillion tonnes of cut, and as much fill. A site with more is refused,
+  since its volumes might not fit. When a site is balanced, the limit applies to the shifted grade
+  alone.
 - **A missing elevation** is a blank, `NA`, `NaN`, or a number that's below -900 m or above 9000 m
   once it's rounded. That covers no-data markers such as -9999 and 32767, but a marker within those
   limits, such as 0 or -99, is read as ground. A grid with a missing elevation is refused. With
@@ -100,8 +103,9 @@ first column is a road, which stays put:
 - **`--grade-decimals`** is 1, 2 or 3, and needs `--save-grade`. Each saved elevation has exactly that
   many decimals, as in `10.00` and `-0.50`, or 3 if it's left out. With 2, the shift is the best of
   whole centimetres, and with 1, of whole decimetres. Nothing is rounded, since the stakes would then
-  mark a grade that the moves don't make. If any proposed elevation needs more decimals, the run is
-  refused, and the first such cell is named.
+  mark a grade that the moves don't make. If any proposed elevation needs more decimals, even in a
+  fixed or a skipped cell, the run is refused, and the first such cell is named. The existing
+  elevations may be finer.
 
 To stake the site above to the centimetre:
 
