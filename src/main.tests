@@ -110,6 +110,50 @@ const haul_and_import = header
   + "haul,1,1,1,2,10.00,180000,100.000,125.000,90.000\n"
   + "import,,,1,2,,20000,11.111,13.889,10.000\n"
 
+test "a cell's width and a move's mass needn't be whole" with scenarios {
+  with_site("10.301,10\n10,9.8", "10,10\n10,10", () => {
+    result =
+      run_command("existing proposed --cell-size 2.5 --bank 1800 --loose 1440 --compacted 2000")
+    expect result.exit_code == 0 and result.stderr.contains("haul away 0.615 loose")
+    expect result.stdout
+      == header
+        + "haul,1,1,2,2,3.54,2500,1.389,1.736,1.250\n"
+        + "export,1,1,,,,886.25,0.492,0.615,0.443\n"
+  })
+}
+
+test "the nearer cut is hauled, and the further one is exported" with scenarios {
+  with_site("11,10,11,9.1", "10,10,10,10", () => {
+    result = run_command("existing proposed {options}")
+    expect result.exit_code == 0
+    expect result.stderr.contains("The average haul within the site is 10.00 m.")
+    expect result.stdout
+      == header
+        + "haul,1,3,1,4,10.00,180000,100.000,125.000,90.000\n"
+        + "export,1,1,,,,180000,100.000,125.000,90.000\n"
+  })
+}
+
+test "a spreadsheet's export is read, and rounded to the millimetre" with scenarios {
+  // `with_site` adds the last line feed.
+  with_site("\u{feff}\"10.0005\", 10.0015\r\n\r\n1e1,9.9982\r", "10,10\n10,10", () => {
+    result = run_command("existing proposed {options}")
+    expect result.exit_code == 0 and result.stderr.contains("bring in 0.028 loose")
+    expect result.stdout
+      == header
+        + "haul,1,2,2,2,10.00,360,0.200,0.250,0.180\n"
+        + "import,,,2,2,,40,0.022,0.028,0.020\n"
+  })
+}
+
+test "a blank line in a single column is a cell to skip, which a haul may cross" with scenarios {
+  with_site("11\n\n9.1", "10\n10\n10", () => {
+    result = run_command("existing proposed {options} --missing skip")
+    expect result.exit_code == 0 and result.stderr.contains("The site balances.")
+    expect result.stdout == header + "haul,1,1,3,1,20.00,180000,100.000,125.000,90.000\n"
+  })
+}
+
 test "a survey's no-data marker is a missing elevation" with scenarios {
   marker = each("-32768", "-999", "-9999.9", "-99999", "32767", "65535", "-3.4028235e38")
   with_site("11,9,{marker}", "10,10,10", () => {
@@ -306,6 +350,17 @@ test "a bad movable grid is refused" with scenarios {
   })
 }
 
+test "a fault in the site is named before one in the movable grid" with scenarios {
+  with_site("11,9", "10\n10", () => {
+    scenarios.write_file("movable", "1,2\n")
+    expect_refusal(
+      "existing proposed {options} --max-lower 1 --movable movable",
+      1,
+      "the existing grid has 1 row of 2, but the proposed grid has 2 rows of 1",
+    )
+  })
+}
+
 test "a missing elevation is still refused when the site is balanced" with scenarios {
   with_site("11,9", "10,NA", () => {
     expect_refusal(
@@ -382,6 +437,7 @@ test "nothing is printed if the grade can't be saved" with scenarios {
       3,
       "the grade wasn't saved: absent/grade: no such file or folder",
     )
+    expect not io.exists("absent")
   })
 }
 
@@ -521,6 +577,18 @@ test "the grade isn't saved over the survey" with scenarios {
       "--save-grade would overwrite the existing grid",
     )
     expect scenarios.read_file("existing") == "11,9\n"
+  })
+}
+
+test "the grade isn't saved over the movable grid" with scenarios {
+  with_site("11,9", "10,10", () => {
+    scenarios.write_file("movable", "1,1\n")
+    expect_refusal(
+      "existing proposed {options} --max-lower 1 --movable movable --save-grade movable",
+      2,
+      "--save-grade would overwrite the movable grid",
+    )
+    expect scenarios.read_file("movable") == "1,1\n"
   })
 }
 
