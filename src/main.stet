@@ -1,13 +1,14 @@
 // The command, which reads two grids, and prints a plan's moves and then its totals.
 import cli
-import file_details
 import io
 import system
 import /cutfill {
   CellSize, Density, Grid, GridError, Limit, Limits, Missing, MovableError, Plan, Regrade, Site,
   SiteError, Soil,
 }
-import ./report { Decimals }
+import ./failure { Failure, bad_grids, lost_output, unreadable }
+import ./grade_file { Decimals }
+import ./report
 
 // Plans the soil moves that grade a site. EXISTING and PROPOSED are CSV grids of elevations in
 // metres. The moves go to standard output as CSV, and the totals to standard error. With
@@ -28,9 +29,9 @@ data Options {
 }
   where loose <= bank, "--loose is greater than --bank",
     loose <= compacted, "--loose is greater than --compacted",
-    movable is none or max_raise is not none or max_lower is not none,
+    movable is none or is_balancing(max_raise, max_lower),
     "--movable needs --max-raise or --max-lower",
-    save_grade is none or max_raise is not none or max_lower is not none,
+    save_grade is none or is_balancing(max_raise, max_lower),
     "--save-grade needs --max-raise or --max-lower",
     grade_decimals is none or save_grade is not none, "--grade-decimals needs --save-grade"
 
@@ -49,56 +50,20 @@ Options is cli.Cli {
   grade_decimals as "--grade-decimals N"
 }
 
-type Failure { exit_code: u8, message: Text }
-
-const bad_grids = 1
-const bad_option = 2
-const unreadable_file = 2
-const lost_output = 3
-
-fn unreadable(e: io.Error) -> Failure {
-  Failure { exit_code: unreadable_file, message: "{e.unquoted()}" }
+// Either limit turns balancing on, even if it's 0.
+fn is_balancing(max_raise: Limit?, max_lower: Limit?) -> Bool {
+  max_raise is not none or max_lower is not none
 }
 
-fn unsaved(e: io.Error) -> Failure {
-  Failure { exit_code: lost_output, message: "the grade wasn't saved: {e.unquoted()}" }
-}
+fn Options.soil(self) -> Soil { Soil { bank: @bank, loose: @loose, compacted: @compacted } }
 
-// Refuses to save the grade to an ordinary file that the run has another use for.
-fn check_grade_file(file: cli.File, options: Options) {
-  target = io.stat(file.path()) catch e { fail unsaved(e) }
-  if target?.kind != :file { return }
+fn Options.decimals(self) -> Decimals { @grade_decimals else 3 }
 
-  refuse_overwrite(file, options.existing.path(), "the existing grid")
-  refuse_overwrite(file, options.proposed.path(), "the proposed grid")
-  if options.movable is some(grid) { refuse_overwrite(file, grid.path(), "the movable grid") }
-
-  // A grade that's saved to a stream is written in turn with the rest, and replaces nothing.
-  if not is_stream(file) {
-    refuse_overwrite(file, "/dev/stdout", "the moves")
-    refuse_overwrite(file, "/dev/stderr", "the totals")
-  }
-}
-
-// Whether this is the system's link to an open stream, as /dev/stdout is, or a link to that.
-fn is_stream(file: cli.File) -> Bool {
-  entry = io.stat_no_follow(file.path()) catch e { fail unsaved(e) }
-  if entry?.kind != :link { return false }
-  if is_stream_name(file.text()) { return true }
-
-  // If the link can't be read, it's safer to check it as a file.
-  target = file_details.link_target(file.path()) catch _ { return false }
-  is_stream_name(target)
-}
-
-fn is_stream_name(name: [u8]) -> Bool {
-  ["/dev/stdout", "/dev/stderr", "/dev/fd/", "/proc/"].any(start => name.starts_with(start))
-}
-
-fn refuse_overwrite(file: cli.File, other: Path, content: Str) {
-  is_same = io.is_same_file(file.path(), other) catch e { fail unreadable(e) }
-  if is_same {
-    fail Failure { exit_code: bad_option, message: "--save-grade would overwrite {content}" }
+fn Options.limits(self) -> Limits {
+  Limits {
+    max_raise: @max_raise else 0,
+    max_lower: @max_lower else 0,
+    step: grade_file.step_of(@decimals()),
   }
 }
 
@@ -111,43 +76,30 @@ fn read_grid(file: cli.File, content: Str = "an elevation in metres") -> Grid {
   }
 }
 
-// Reads the site, and if that was asked for, balances it and saves its grade. Returns the site to
-// plan, and the lines that end its totals.
-fn prepare_site(options: Options) -> (Site, Text) {
-  existing = read_grid(options.existing)
-  proposed = read_grid(options.proposed)
-  soil = Soil { bank: options.bank, loose: options.loose, compacted: options.compacted }
-  if options.max_raise is none and options.max_lower is none {
-    site = Site.new(existing, proposed, options.cell_size, soil, options.missing) catch e {
-      fail refusal(e)
-    }
-
-    return (site, "")
+// The site at the grade that's proposed.
+fn compare(existing: Grid, proposed: Grid, options: Options) -> Site {
+  Site.new(existing, proposed, options.cell_size, options.soil(), options.missing) catch e {
+    fail refusal(e)
   }
+}
 
-  decimals = options.grade_decimals else 3
-  limits = Limits {
-    max_raise: options.max_raise else 0,
-    max_lower: options.max_lower else 0,
-    step: report.step_of(decimals),
-  }
-
+// The site at the grade that balances it best. This reads the movable grid, if there is one.
+fn balance(existing: Grid, proposed: Grid, options: Options) -> Regrade {
   movable = options.movable.map(file => read_grid(file, "1 or 0"))
-  regrade = Regrade.new(
-    existing, proposed, options.cell_size, soil, limits, options.missing, movable,
+  Regrade.new(
+    existing,
+    proposed,
+    options.cell_size,
+    options.soil(),
+    options.limits(),
+    options.missing,
+    movable,
   ) catch e {
     fail match e {
       SiteError(reason) => refusal(reason)
       MovableError(reason) => Failure { exit_code: bad_grids, message: "{reason}" }
     }
   }
-
-  // Nothing refuses the run once the grade is saved, and planning can take minutes, so a bad name
-  // is found first.
-  if options.save_grade is some(file) { save_grade(file, proposed, regrade.grade, decimals) }
-
-  shift_lines = report.shift_lines(regrade)
-  (regrade.site, shift_lines)
 }
 
 fn refusal(e: SiteError) -> Failure {
@@ -155,24 +107,18 @@ fn refusal(e: SiteError) -> Failure {
   Failure { exit_code: bad_grids, message: "{e}{hint}" }
 }
 
-// Refuses to round, since the surveyor would then stake a grade that the moves don't make.
-fn save_grade(file: cli.File, proposed: Grid, grade: Grid, decimals: Decimals) {
-  // The shift is never what keeps a grade from being saved.
-  proved require report.fits_decimals(grade, decimals) == report.fits_decimals(proposed, decimals)
-
-  // Saving is tried for every grade that fits, and an older file is left alone by any other.
-  claim (io.save_or_print called) == report.fits_decimals(grade, decimals)
-
-  if report.first_too_fine(proposed, decimals) is some((metres, position)) {
-    fail Failure {
-      exit_code: bad_grids,
-      message: "the proposed elevation at {position} is {metres} m, "
-        + "and --grade-decimals {decimals} would change it (use more decimals, or levels that fit)",
-    }
+fn print_plan(site: Site, plan: Plan, shift_lines: Str) {
+  io.with_stdout(add => {
+    add(report.moves_header)
+    for move in plan.moves { add(report.move_line(site, move)) }
+  }) catch e {
+    fail Failure { exit_code: lost_output, message: "the moves are incomplete: {e}" }
   }
 
-  text = report.grid_csv(grade, decimals)
-  io.save_or_print(file.path(), add => add(text)) catch e { fail unsaved(e) }
+  // `io.print_error` would ignore a failure.
+  if Stderr.write(report.summary(site, plan) + shift_lines) is :failed(_) {
+    fail Failure { exit_code: lost_output, message: "the totals are incomplete" }
+  }
 }
 
 fn run(options: Options) {
@@ -189,28 +135,39 @@ fn run(options: Options) {
   }
 
   claim if succeeds and options.save_grade is not none { io.save_or_print returned _ }
-  claim before io.save_or_print(_, _) { check_grade_file returned _ }
+  claim before io.save_or_print(_, _) { grade_file.check_target returned _ }
 
   // What's written out is the grade that was planned, unrounded, with the decimals asked for.
-  claim before report.grid_csv(grade, decimals) {
+  claim before grade_file.grid_csv(grade, decimals) {
     decimals == (options.grade_decimals else 3)
       and any Regrade.new returned regrade { grade == regrade.grade }
   }
 
-  if options.save_grade is some(file) { check_grade_file(file, options) }
-  (site, shift_lines) = prepare_site(options)
-  plan = Plan.new(site)
-  io.with_stdout(add => {
-    add(report.moves_header)
-    for move in plan.moves { add(report.move_line(site, move)) }
-  }) catch e {
-    fail Failure { exit_code: lost_output, message: "the moves are incomplete: {e}" }
+  if options.save_grade is some(file) {
+    grade_file.check_target(file, options.existing, options.proposed, options.movable)
   }
 
-  // `io.print_error` would ignore a failure.
-  if Stderr.write(report.summary(site, plan) + shift_lines) is :failed(_) {
-    fail Failure { exit_code: lost_output, message: "the totals are incomplete" }
+  // The grids are freed at the end of this block, since planning needs a lot of memory.
+  (site, shift_lines) = {
+    existing = read_grid(options.existing)
+    proposed = read_grid(options.proposed)
+    if is_balancing(options.max_raise, options.max_lower) {
+      regrade = balance(existing, proposed, options)
+
+      // Nothing refuses the run once the grade is saved, and planning can take minutes, so a bad
+      // name is found first.
+      if options.save_grade is some(file) {
+        grade_file.save(file, proposed, regrade.grade, options.decimals())
+      }
+
+      lines = report.shift_lines(regrade)
+      (regrade.site, lines)
+    } else {
+      (compare(existing, proposed, options), "")
+    }
   }
+
+  print_plan(site, Plan.new(site), shift_lines)
 }
 
 fn main() -> u8 {

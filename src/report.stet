@@ -1,6 +1,6 @@
-// Words a plan: its moves and its grade as CSV, and its totals as a table.
+// Words a plan: its moves as CSV, and its totals as a table.
 import unicode
-import /cutfill { Grid, Metres, Move, Place, Plan, Position, Quantity, Regrade, Site, Step }
+import /cutfill { Move, Place, Plan, Quantity, Regrade, Site }
 
 pub const moves_header =
   "kind,from_row,from_column,to_row,to_column,distance_m,mass_kg,bank_m3,loose_m3,compacted_m3\n"
@@ -71,54 +71,5 @@ pub fn shift_lines(regrade: Regrade) -> Text {
   }
 
   if regrade.is_limited { text.add("A limit keeps the site from balancing.\n") }
-  text
-}
-
-pub type Decimals = Int where 1 <= it <= 3
-
-// Whether moving the point that many places leaves each elevation a whole number.
-pub spec fn fits_decimals(grid: Grid, decimals: Decimals) -> Bool {
-  every elevation in grid.elevations {
-    if elevation is some(metres) { metres.units * 10.pow(decimals) % 1000 == 0 }
-  }
-}
-
-// Returns the first elevation that can't be written exactly with that many decimals, and its cell.
-pub fn first_too_fine(grid: Grid, decimals: Decimals) -> (Metres, Position)? {
-  claim (result is none) == fits_decimals(grid, decimals)
-  claim if decimals == 3 { result is none }
-
-  for cell, elevation in grid.elevations {
-    if elevation is some(metres) and metres.units % step_of(decimals).millimetres != 0 {
-      return (metres, grid.shape.position(cell))
-    }
-  }
-
-  none
-}
-
-// The smallest step that can be written with that many decimals.
-pub table step_of(decimals: Decimals) -> Step {
-  1    => :decimetre
-  2    => :centimetre
-  else => :millimetre
-}
-
-// A missing elevation is `NA`, since a blank line could be taken for spacing.
-pub fn grid_csv(grid: Grid, decimals: Decimals) -> Text {
-  proved require fits_decimals(grid, decimals)
-
-  var text = ""
-  for cell, elevation in grid.elevations {
-    if elevation is some(metres) {
-      text.add("{metres}")
-      text.truncate(text.size - (Metres.places - decimals))  // Only zeros are dropped.
-    } else {
-      text.add("NA")
-    }
-
-    text.push(if (cell + 1) % grid.shape.columns == 0 { '\n' } else { ',' })
-  }
-
   text
 }
