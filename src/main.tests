@@ -2,35 +2,17 @@
 import file_details
 import io
 import server/scenarios { CommandResult, run_command, start_command }
-
-const options = "--cell-size 10 --bank 1800 --loose 1440 --compacted 2000"
-
-const header =
-  "kind,from_row,from_column,to_row,to_column,distance_m,mass_kg,bank_m3,loose_m3,compacted_m3\n"
-
-fn with_grids(scene: fn()) {
-  scenarios.run(
-    main,
-    autostart: false,
-    files: [
-      ("flat", "10,10\n10,10\n"),
-      ("slope", "11,10\n10,9\n"),
-      ("even", "10,11\n10,9.1\n"),
-      ("gap", "10,\n10.5,10\n"),
-      ("wide", "1,2,3\n"),
-      ("typo", "10,1O\n"),
-      ("empty", ""),
-      ("ragged", "10,10\n10\n"),
-      ("peak", "9000,10\n10,10\n"),
-      ("quote", "10,\"10\n"),
-    ],
-    scene,
-  )
+import ./command {
+  even_soil, expect_bad_option, expect_balanced, expect_plan, expect_refusal, haul_and_import,
+  header, limited, lowered_moves, options, run_site, with_site,
 }
 
+const flat = "10,10\n10,10"
+const slope = "11,10\n10,9"
+
 test "a shortage" with scenarios {
-  with_grids(() => {
-    expect run_command("slope flat {options}") == CommandResult {
+  with_site(slope, flat, () => {
+    expect run_site(options) == CommandResult {
       stdout: header
         + "haul,1,1,2,2,14.14,180000,100.000,125.000,90.000\n"
         + "import,,,2,2,,20000,11.111,13.889,10.000\n",
@@ -50,16 +32,18 @@ test "a shortage" with scenarios {
 }
 
 test "a site that balances" with scenarios {
-  with_grids(() => {
-    result = run_command("even flat {options}")
-    expect result.stdout == header + "haul,1,2,2,2,10.00,180000,100.000,125.000,90.000\n"
-    expect result.stderr.contains("\nThe site balances.\n")
+  with_site("10,11\n10,9.1", flat, () => {
+    expect_plan(
+      options,
+      "haul,1,2,2,2,10.00,180000,100.000,125.000,90.000\n",
+      "\nThe site balances.\n",
+    )
   })
 }
 
 test "a surplus, with a cell skipped" with scenarios {
-  with_grids(() => {
-    result = run_command("gap flat {options} --missing skip")
+  with_site("10,\n10.5,10", flat, () => {
+    result = run_site("{options} --missing skip")
     expect result.stdout == header + "export,2,1,,,,90000,50.000,62.500,45.000\n"
     expect result.stderr.ends_with(
       "The site has a surplus: haul away 62.500 loose m³.\nLeft out 1 cell with a missing elevation.\n"
@@ -67,90 +51,80 @@ test "a surplus, with a cell skipped" with scenarios {
   })
 }
 
-fn expect_refusal(arguments: Str, exit_code: u8, message: Str) {
-  expect run_command(arguments) == CommandResult { exit_code, stderr: "cutfill: {message}\n" }
+test "bad grids are refused" with scenarios {
+  (existing, proposed, message) = each(
+    (
+      flat,
+      "10,\n10.5,10",
+      "the proposed grid has no elevation at row 1, column 2 (--missing skip leaves such cells out)",
+    ),
+    (flat, "1,2,3", "the existing grid has 2 rows of 2, but the proposed grid has 1 row of 3"),
+    ("10,1O", flat, "existing: row 1, column 2 isn't an elevation in metres"),
+    ("10,\"10", flat, "existing: a quote isn't closed, on line 1"),
+    (flat, "10,10\n10", "proposed: row 2 has 1 cell, but row 1 has 2"),
+  )
+  with_site(existing, proposed, () => expect_refusal(options, 1, message))
 }
 
-test "bad grids are refused" with scenarios {
-  with_grids(() => {
+test "an empty or absent file is refused, by its own name" with scenarios {
+  with_site(flat, flat, () => {
+    scenarios.write_file("empty", "")
+    expect run_command("empty proposed {options}")
+      == CommandResult { exit_code: 1, stderr: "cutfill: empty: the grid has no cells\n" }
+    expect run_command("existing absent {options}")
+      == CommandResult { exit_code: 2, stderr: "cutfill: absent: no such file or folder\n" }
+  })
+}
+
+test "a site with too much soil is refused" with scenarios {
+  with_site("9000,10\n10,10", flat, () => {
     expect_refusal(
-      "flat gap {options}",
-      1,
-      "the proposed grid has no elevation at row 1, column 2 (--missing skip leaves such cells out)",
-    )
-    expect_refusal(
-      "flat wide {options}",
-      1,
-      "the existing grid has 2 rows of 2, but the proposed grid has 1 row of 3",
-    )
-    expect_refusal("typo flat {options}", 1, "typo: row 1, column 2 isn't an elevation in metres")
-    expect_refusal("quote flat {options}", 1, "quote: a quote isn't closed, on line 1")
-    expect_refusal("empty flat {options}", 1, "empty: the grid has no cells")
-    expect_refusal("flat ragged {options}", 1, "ragged: row 2 has 1 cell, but row 1 has 2")
-    expect_refusal(
-      "peak flat --cell-size 1000000 --bank 1800 --loose 1440 --compacted 2000",
+      "--cell-size 1000000 --bank 1800 --loose 1440 --compacted 2000",
       1,
       "the cut or the fill is over 9 trillion tonnes, which is too much to count",
     )
-    expect_refusal("flat absent {options}", 2, "absent: no such file or folder")
   })
 }
-
-// Saves the grids as the files "existing" and "proposed".
-fn with_site(existing: Str, proposed: Str, scene: fn()) {
-  scenarios.run(main, autostart: false, () => {
-    scenarios.write_file("existing", "{existing}\n")
-    scenarios.write_file("proposed", "{proposed}\n")
-    scene()
-  })
-}
-
-// The moves that take 11,9 to 10,10.
-const haul_and_import = header
-  + "haul,1,1,1,2,10.00,180000,100.000,125.000,90.000\n"
-  + "import,,,1,2,,20000,11.111,13.889,10.000\n"
 
 test "a cell's width and a move's mass needn't be whole" with scenarios {
-  with_site("10.301,10\n10,9.8", "10,10\n10,10", () => {
-    result =
-      run_command("existing proposed --cell-size 2.5 --bank 1800 --loose 1440 --compacted 2000")
-    expect result.exit_code == 0 and result.stderr.contains("haul away 0.615 loose")
-    expect result.stdout
-      == header
-        + "haul,1,1,2,2,3.54,2500,1.389,1.736,1.250\n"
-        + "export,1,1,,,,886.25,0.492,0.615,0.443\n"
+  with_site("10.301,10\n10,9.8", flat, () => {
+    expect_plan(
+      "--cell-size 2.5 --bank 1800 --loose 1440 --compacted 2000",
+      "haul,1,1,2,2,3.54,2500,1.389,1.736,1.250\nexport,1,1,,,,886.25,0.492,0.615,0.443\n",
+      "haul away 0.615 loose",
+    )
   })
 }
 
 test "the nearer cut is hauled, and the further one is exported" with scenarios {
   with_site("11,10,11,9.1", "10,10,10,10", () => {
-    result = run_command("existing proposed {options}")
-    expect result.exit_code == 0
-    expect result.stderr.contains("The average haul within the site is 10.00 m.")
-    expect result.stdout
-      == header
-        + "haul,1,3,1,4,10.00,180000,100.000,125.000,90.000\n"
-        + "export,1,1,,,,180000,100.000,125.000,90.000\n"
+    expect_plan(
+      options,
+      "haul,1,3,1,4,10.00,180000,100.000,125.000,90.000\n"
+        + "export,1,1,,,,180000,100.000,125.000,90.000\n",
+      "The average haul within the site is 10.00 m.",
+    )
   })
 }
 
 test "a spreadsheet's export is read, and rounded to the millimetre" with scenarios {
   // `with_site` adds the last line feed.
-  with_site("\u{feff}\"10.0005\", 10.0015\r\n\r\n1e1,9.9982\r", "10,10\n10,10", () => {
-    result = run_command("existing proposed {options}")
-    expect result.exit_code == 0 and result.stderr.contains("bring in 0.028 loose")
-    expect result.stdout
-      == header
-        + "haul,1,2,2,2,10.00,360,0.200,0.250,0.180\n"
-        + "import,,,2,2,,40,0.022,0.028,0.020\n"
+  with_site("\u{feff}\"10.0005\", 10.0015\r\n\r\n1e1,9.9982\r", flat, () => {
+    expect_plan(
+      options,
+      "haul,1,2,2,2,10.00,360,0.200,0.250,0.180\nimport,,,2,2,,40,0.022,0.028,0.020\n",
+      "bring in 0.028 loose",
+    )
   })
 }
 
 test "a blank line in a single column is a cell to skip, which a haul may cross" with scenarios {
   with_site("11\n\n9.1", "10\n10\n10", () => {
-    result = run_command("existing proposed {options} --missing skip")
-    expect result.exit_code == 0 and result.stderr.contains("The site balances.")
-    expect result.stdout == header + "haul,1,1,3,1,20.00,180000,100.000,125.000,90.000\n"
+    expect_plan(
+      "{options} --missing skip",
+      "haul,1,1,3,1,20.00,180000,100.000,125.000,90.000\n",
+      "The site balances.",
+    )
   })
 }
 
@@ -158,13 +132,11 @@ test "a survey's no-data marker is a missing elevation" with scenarios {
   marker = each("-32768", "-999", "-9999.9", "-99999", "32767", "65535", "-3.4028235e38")
   with_site("11,9,{marker}", "10,10,10", () => {
     expect_refusal(
-      "existing proposed {options}",
+      options,
       1,
       "the existing grid has no elevation at row 1, column 3 (--missing skip leaves such cells out)",
     )
-    result = run_command("existing proposed {options} --missing skip")
-    expect result.exit_code == 0 and result.stdout == haul_and_import
-    expect result.stderr.contains("bring in 13.889 loose m³")
+    expect_plan("{options} --missing skip", haul_and_import, "bring in 13.889 loose m³")
   })
 }
 
@@ -174,28 +146,24 @@ test "markers are skipped in either grid, and the limits themselves are ground" 
     ("9000.0004,-900,9000.001,-900", "8999,-899,9000,-900.001", 2),
   )
   with_site(existing, proposed, () => {
-    result = run_command("existing proposed {options} --missing skip")
-    expect result.exit_code == 0 and result.stdout == haul_and_import
-    expect result.stderr.contains("Left out {skipped} cells")
+    expect_plan("{options} --missing skip", haul_and_import, "Left out {skipped} cells")
   })
 }
 
 test "a site whose cells would all be skipped is refused" with scenarios {
   (existing, proposed) = each(("NA,NA", "10,10"), ("NA,10", "10,-99999"))
   with_site(existing, proposed, () => {
-    expect_refusal(
-      "existing proposed {options} --missing skip",
-      1,
-      "every cell has a missing elevation",
-    )
+    expect_refusal("{options} --missing skip", 1, "every cell has a missing elevation")
   })
 }
 
 test "one known cell is enough for a plan" with scenarios {
   with_site("NA,11", "10,10", () => {
-    result = run_command("existing proposed {options} --missing skip")
-    expect result.exit_code == 0 and result.stderr.contains("Left out 1 cell")
-    expect result.stdout == header + "export,1,2,,,,180000,100.000,125.000,90.000\n"
+    expect_plan(
+      "{options} --missing skip",
+      "export,1,2,,,,180000,100.000,125.000,90.000\n",
+      "Left out 1 cell",
+    )
   })
 }
 
@@ -207,11 +175,7 @@ test "a bad or absent option is refused, and named" with scenarios {
     ("--loose", "--cell-size 10 --bank 1800 --loose 0 --compacted 2000"),
     ("--compacted", "--cell-size 10 --bank 1800 --loose 1440"),
   )
-  with_grids(() => {
-    result = run_command("slope flat {arguments}")
-    expect result.exit_code == 2 and result.stdout == ""
-    expect result.stderr.lines()[0].contains(name)
-  })
+  with_site(slope, flat, () => expect_bad_option(arguments, name))
 }
 
 test "soil that's heavier in the truck than in the ground is refused" with scenarios {
@@ -222,7 +186,7 @@ test "soil that's heavier in the truck than in the ground is refused" with scena
   )
   with_site("11,9", "10,10", () => {
     expect_refusal(
-      "existing proposed --cell-size 10 {densities}",
+      "--cell-size 10 {densities}",
       2,
       "--loose is greater than {exceeded} (see --help)",
     )
@@ -231,43 +195,29 @@ test "soil that's heavier in the truck than in the ground is refused" with scena
 
 test "all three densities may be equal" with scenarios {
   with_site("11,9", "10,10", () => {
-    result =
-      run_command("existing proposed --cell-size 10 --bank 1800 --loose 1800 --compacted 1800")
+    result = run_site("--cell-size 10 --bank 1800 --loose 1800 --compacted 1800")
     expect result.exit_code == 0 and result.stderr.contains("The site balances.")
   })
 }
 
 test "loose soil may be as heavy as compacted, which may be lighter than bank" with scenarios {
   with_site("11,9", "10,10", () => {
-    result =
-      run_command("existing proposed --cell-size 10 --bank 2600 --loose 2000 --compacted 2000")
-    expect result.exit_code == 0 and result.stderr.contains("surplus")
-    expect result.stdout
-      == header
-        + "haul,1,1,1,2,10.00,200000,76.923,100.000,100.000\n"
-        + "export,1,1,,,,60000,23.077,30.000,30.000\n"
+    expect_plan(
+      "--cell-size 10 --bank 2600 --loose 2000 --compacted 2000",
+      "haul,1,1,1,2,10.00,200000,76.923,100.000,100.000\n"
+        + "export,1,1,,,,60000,23.077,30.000,30.000\n",
+      "surplus",
+    )
   })
 }
 
 test "a reader that goes away ends the tool with 141" with scenarios {
-  with_grids(() => {
-    process = start_command("slope flat {options}")
+  with_site(slope, flat, () => {
+    process = start_command("existing proposed {options}")
     process.close_output()
     expect process.wait_for_exit(1m) == 141
   })
 }
-
-fn expect_balanced(arguments: Str, moves: Str, last_lines: Str) {
-  result = run_command("existing proposed {arguments}")
-  expect result.exit_code == 0 and result.stdout == header + moves
-  expect result.stderr.ends_with(".\n{last_lines}\n")
-}
-
-const limited = "A limit keeps the site from balancing."
-
-// The moves that take 11,9 to 9.947,9.947.
-const lowered_moves =
-  "haul,1,1,1,2,10.00,189400,105.222,131.528,94.700\n" + "export,1,1,,,,140,0.078,0.097,0.070\n"
 
 test "a site that's short is lowered, as far as its limit" with scenarios {
   with_site("11,9", "10,10", () => {
@@ -287,11 +237,7 @@ test "a site that's short is lowered, as far as its limit" with scenarios {
 test "a limit that's left out is 0, and one of 0 turns balancing on" with scenarios {
   limit = each("--max-raise 1", "--max-raise 0", "--max-lower 0")
   with_site("11,9", "10,10", () => {
-    expect_balanced(
-      "{options} {limit}",
-      haul_and_import.trim_prefix(header),
-      "Kept the grade as proposed.\n{limited}",
-    )
+    expect_balanced("{options} {limit}", haul_and_import, "Kept the grade as proposed.\n{limited}")
   })
 }
 
@@ -343,7 +289,7 @@ test "a bad movable grid is refused" with scenarios {
   )
   missing = each("refuse", "skip")
   with_site("11,9", "10,10", () => {
-    arguments = "existing proposed {options} --missing {missing} --max-lower 1 --movable movable"
+    arguments = "{options} --missing {missing} --max-lower 1 --movable movable"
     expect_refusal(arguments, 2, "movable: no such file or folder")
     scenarios.write_file("movable", "{marks}\n")
     expect_refusal(arguments, 1, message)
@@ -354,7 +300,7 @@ test "a fault in the site is named before one in the movable grid" with scenario
   with_site("11,9", "10\n10", () => {
     scenarios.write_file("movable", "1,2\n")
     expect_refusal(
-      "existing proposed {options} --max-lower 1 --movable movable",
+      "{options} --max-lower 1 --movable movable",
       1,
       "the existing grid has 1 row of 2, but the proposed grid has 2 rows of 1",
     )
@@ -364,7 +310,7 @@ test "a fault in the site is named before one in the movable grid" with scenario
 test "a missing elevation is still refused when the site is balanced" with scenarios {
   with_site("11,9", "10,NA", () => {
     expect_refusal(
-      "existing proposed {options} --max-lower 1",
+      "{options} --max-lower 1",
       1,
       "the proposed grid has no elevation at row 1, column 2 (--missing skip leaves such cells out)",
     )
@@ -373,18 +319,15 @@ test "a missing elevation is still refused when the site is balanced" with scena
 
 test "a bad limit is refused, and named" with scenarios {
   (name, limit) = (each("--max-raise", "--max-lower"), each("-0.001", "0.0005", "high"))
-  with_grids(() => {
-    result = run_command("slope flat {options} {name} {limit}")
-    expect result.exit_code == 2 and result.stdout == ""
-    expect result.stderr.lines()[0].contains(name)
-  })
+  with_site(slope, flat, () => expect_bad_option("{options} {name} {limit}", name))
 }
 
 test "an option for balancing is refused without a limit" with scenarios {
   name = each("--movable", "--save-grade")
-  with_grids(() => {
+  with_site(slope, flat, () => {
+    scenarios.write_file("grid", "10,11\n10,9.1\n")
     expect_refusal(
-      "slope flat {options} {name} even",
+      "{options} {name} grid",
       2,
       "{name} needs --max-raise or --max-lower (see --help)",
     )
@@ -417,23 +360,23 @@ test "the saved grade lacks only what the proposed grid did" with scenarios {
 }
 
 test "a refused run leaves the saved grade alone" with scenarios {
-  (exit_code, arguments) = each(
-    (1, "gap flat {options}"),
-    (1, "slope flat {options} --movable flat"),
-    (1, "peak flat --cell-size 1000000 --bank 1800 --loose 1440 --compacted 2000"),
-    (2, "slope flat {options} --movable absent"),
+  (exit_code, existing, arguments) = each(
+    (1, "10,\n10.5,10", options),
+    (1, slope, "{options} --movable proposed"),
+    (1, "9000,10\n10,10", "--cell-size 1000000 --bank 1800 --loose 1440 --compacted 2000"),
+    (2, slope, "{options} --movable absent"),
   )
-  with_grids(() => {
+  with_site(existing, flat, () => {
     scenarios.write_file("grade", "older\n")
-    expect run_command("{arguments} {saving}").exit_code == exit_code
+    expect run_site("{arguments} {saving}").exit_code == exit_code
     expect scenarios.read_file("grade") == "older\n"
   })
 }
 
 test "nothing is printed if the grade can't be saved" with scenarios {
-  with_grids(() => {
+  with_site("11,9", "10,10", () => {
     expect_refusal(
-      "slope flat {options} --max-lower 1 --save-grade absent/grade",
+      "{options} --max-lower 1 --save-grade absent/grade",
       3,
       "the grade wasn't saved: absent/grade: no such file or folder",
     )
@@ -461,8 +404,6 @@ test "the grade is saved to the centimetre" with scenarios {
   })
 }
 
-const even_soil = "--cell-size 10 --bank 2000 --loose 1600 --compacted 2000"
-
 test "the grade is saved to the decimetre" with scenarios {
   with_site("11,10", "10,10", () => {
     expect_balanced(
@@ -476,11 +417,11 @@ test "the grade is saved to the decimetre" with scenarios {
 
 test "three decimals are the same as leaving the option out" with scenarios {
   with_site("11,9", "10,10", () => {
-    asked = run_command("existing proposed {options} {saving} --grade-decimals 3")
+    asked = run_site("{options} {saving} --grade-decimals 3")
     expect asked.exit_code == 0 and asked.stdout == header + lowered_moves
     expect asked.stderr.ends_with("Lowered the grade by 0.053 m.\n")
     expect scenarios.read_file("grade") == "9.947,9.947\n"
-    expect asked == run_command("existing proposed {options} {saving}")
+    expect asked == run_site("{options} {saving}")
   })
 }
 
@@ -503,7 +444,7 @@ test "the limits of ground, and a negative zero, are saved with each number of d
     (3, "-900.000,9000.000,0.000,0.000,-0.100\n"),
   )
   with_site("0,0,0,0,0", "-900,9000,-0,-0.0004,-0.1", () => {
-    result = run_command("existing proposed {options} {saving} --grade-decimals {decimals}")
+    result = run_site("{options} {saving} --grade-decimals {decimals}")
     expect result.exit_code == 0 and scenarios.read_file("grade") == saved
   })
 }
@@ -529,8 +470,7 @@ test "a grade that would have to be rounded is refused, and the older one is kep
     scenarios.write_file("movable", "1,1,0\n")
     scenarios.write_file("grade", "older\n")
     expect_refusal(
-      "existing proposed {options} {saving} --missing skip --movable movable "
-        + "--grade-decimals {decimals}",
+      "{options} {saving} --missing skip --movable movable --grade-decimals {decimals}",
       1,
       "the proposed elevation at row 1, column {column} is {metres} m, and "
         + "--grade-decimals {decimals} would change it (use more decimals, or levels that fit)",
@@ -541,8 +481,7 @@ test "a grade that would have to be rounded is refused, and the older one is kep
 
 test "levels that are too fine aren't lowered to fit" with scenarios {
   with_site("10,10", "10.003,10.003", () => {
-    result =
-      run_command("existing proposed {options} --max-lower 1 --save-grade grade --grade-decimals 2")
+    result = run_site("{options} --max-lower 1 --save-grade grade --grade-decimals 2")
     expect result.exit_code == 1 and result.stdout == "" and scenarios.read_file("grade") is none
     expect result.stderr.contains("row 1, column 1")
   })
@@ -551,18 +490,18 @@ test "levels that are too fine aren't lowered to fit" with scenarios {
 test "a bad number of decimals is refused, and nothing is saved" with scenarios {
   decimals = each("0", "4", "-1", "1.5", "two")
   with_site("11,9", "10,10", () => {
-    result = run_command(
-      "existing proposed {options} --max-lower 0.02 --save-grade grade --grade-decimals {decimals}"
+    expect_bad_option(
+      "{options} --max-lower 0.02 --save-grade grade --grade-decimals {decimals}",
+      "--grade-decimals",
     )
-    expect result.exit_code == 2 and result.stdout == "" and scenarios.read_file("grade") is none
-    expect result.stderr.lines()[0].contains("--grade-decimals")
+    expect scenarios.read_file("grade") is none
   })
 }
 
 test "decimals are refused without a grade to save" with scenarios {
   with_site("11,9", "10,10", () => {
     expect_refusal(
-      "existing proposed {options}{each("", " --max-lower 0.02")} --grade-decimals {each(1..=3)}",
+      "{options}{each("", " --max-lower 0.02")} --grade-decimals {each(1..=3)}",
       2,
       "--grade-decimals needs --save-grade (see --help)",
     )
@@ -572,7 +511,7 @@ test "decimals are refused without a grade to save" with scenarios {
 test "the grade isn't saved over the survey" with scenarios {
   with_site("11,9", "10,10", () => {
     expect_refusal(
-      "existing proposed {options} --max-lower 0.02 --save-grade {each("existing", "./existing")}",
+      "{options} --max-lower 0.02 --save-grade {each("existing", "./existing")}",
       2,
       "--save-grade would overwrite the existing grid",
     )
@@ -584,7 +523,7 @@ test "the grade isn't saved over the movable grid" with scenarios {
   with_site("11,9", "10,10", () => {
     scenarios.write_file("movable", "1,1\n")
     expect_refusal(
-      "existing proposed {options} --max-lower 1 --movable movable --save-grade movable",
+      "{options} --max-lower 1 --movable movable --save-grade movable",
       2,
       "--save-grade would overwrite the movable grid",
     )
@@ -670,7 +609,7 @@ test "a header of column numbers isn't planned as ground" with scenarios {
   missing = each("refuse", "skip")
   with_site("0,1,2\n11,10.5,10", "0,1,2\n10,10,10", () => {
     expect_refusal(
-      "existing proposed {options} --max-raise 1 --missing {missing}",
+      "{options} --max-raise 1 --missing {missing}",
       1,
       "existing: the first line looks like a header of column numbers "
         + "(remove it, or if it's ground, write 0.0 for 0)",
@@ -680,11 +619,11 @@ test "a header of column numbers isn't planned as ground" with scenarios {
 
 test "levels that count up are ground if they have decimal points" with scenarios {
   with_site("0.0,1.0,2.0\n11,9,10", "0.0,1.0,2.0\n10,10,10", () => {
-    result = run_command("existing proposed {options}")
-    expect result.exit_code == 0 and result.stderr.contains("bring in 13.889 loose")
-    expect result.stdout
-      == header
-        + "haul,2,1,2,2,10.00,180000,100.000,125.000,90.000\n"
-        + "import,,,2,2,,20000,11.111,13.889,10.000\n"
+    expect_plan(
+      options,
+      "haul,2,1,2,2,10.00,180000,100.000,125.000,90.000\n"
+        + "import,,,2,2,,20000,11.111,13.889,10.000\n",
+      "bring in 13.889 loose",
+    )
   })
 }
