@@ -6,6 +6,9 @@ import ./main
 pub const options = "--cell-size 10 --bank 1800 --loose 1440 --compacted 2000"
 pub const even_soil = "--cell-size 10 --bank 2000 --loose 1600 --compacted 2000"
 
+pub const flat = "10,10\n10,10"
+pub const slope = "11,10\n10,9"
+
 pub const header =
   "kind,from_row,from_column,to_row,to_column,distance_m,mass_kg,bank_m3,loose_m3,compacted_m3\n"
 
