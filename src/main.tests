@@ -1,5 +1,5 @@
 // Runs the command to plan a site as it's proposed. The command's other tests are in
-// main_balancing.tests, report.tests and grade_file.tests.
+// main_balancing.tests, main_model.tests and grade_file.tests.
 import server/scenarios { CommandResult, run_command, start_command }
 import ./command {
   expect_bad_option, expect_plan, expect_refusal, flat, haul_and_import, header, options, run_site,

@@ -3,12 +3,13 @@
 import csv
 import random
 import server/scenarios { CommandResult, run_command }
-import ./main
+import ./command { run_site, with_site }
 
 type Side = Int where 1 <= it <= 5
 type Width = Int where 1 <= it <= 20_000
 type Density = Int where 1 <= it <= 3000
 type Depth = Int where 0 <= it <= 5000
+type Places = Int where 1 <= it <= 3
 
 type Thousandths = Decimal(3)
 type Kilograms = Decimal(9)  // Its units are micrograms.
@@ -24,14 +25,40 @@ data Job {
   proposed: List<Int?>,
 }
 
-fn Job.csv_of(self, elevations: [Int?]) -> Text {
-  var text = ""
-  for cell, elevation in elevations {
-    text.add(if elevation is some(mm) { "{Thousandths.units(mm)}" } else { "NA" })
-    text.add(if (cell + 1) % @columns == 0 { "\n" } else { "," })
-  }
+// `elevations` has the existing ones, and then as many proposed ones.
+fn Job.new(
+  columns: Side,
+  width: Width,
+  bank: Density,
+  loose: Density,
+  compacted: Density,
+  elevations: [Int?],
+) -> Job {
+  cells = elevations.size / 2
+  (existing, proposed) = (elevations[..cells], elevations[cells..])
+  Job { columns, width, bank, loose, compacted, existing, proposed }
+}
 
-  text
+fn draw_elevations(edit rng: random.Rng, count: Size, depth: Depth) -> List<Int?> {
+  List<Int?>.filled_by(count, _ => if rng.chance(0.05) { none } else { rng.between(-depth, depth) })
+}
+
+fn level_text(mm: Int, decimals: Places) -> Text {
+  digits = mm.abs() % 1000 / 10.pow(3 - decimals)
+  "{if mm < 0 { "-" } else { "" }}{mm.abs() / 1000}.{digits.zero_pad(decimals)}"
+}
+
+// This leaves out the last line feed.
+fn Job.csv_of(self, elevations: [Int?], decimals: Places = 3) -> Text {
+  levels = elevations.map(level => level.map(mm => level_text(mm, decimals)) else "NA")
+  levels.chunks(@columns).map(row => row.join(",")).join("\n")
+}
+
+fn Job.with_files(self, scene: fn()) { with_site(@csv_of(@existing), @csv_of(@proposed), scene) }
+
+fn Job.options(self) -> Text {
+  soil = "--bank {@bank} --loose {@loose} --compacted {@compacted}"
+  "--cell-size {Thousandths.units(@width)} {soil} --missing skip"
 }
 
 // The micrograms between two elevations of a cell, if `top` is the higher.
@@ -145,26 +172,10 @@ test "the printed moves bring the site to grade, and every printed number agrees
 ) with scenarios {
   var rng = random.new(seed)
   loose = rng.between(1, min(bank, compacted))
-  elevations = List<Int?>.filled_by(2 * rows * columns, _ => {
-    if rng.chance(0.05) { none } else { rng.between(-depth, depth) }
-  })
-
-  job = Job {
-    columns,
-    width,
-    bank,
-    loose,
-    compacted,
-    existing: elevations[..rows * columns],
-    proposed: elevations[rows * columns..],
-  }
-
-  scenarios.run(main.main, autostart: false, () => {
-    scenarios.write_file("existing", job.csv_of(job.existing))
-    scenarios.write_file("proposed", job.csv_of(job.proposed))
-    soil = "--bank {bank} --loose {loose} --compacted {compacted}"
-    result =
-      run_command("existing proposed --cell-size {Thousandths.units(width)} {soil} --missing skip")
+  elevations = draw_elevations(edit rng, 2 * rows * columns, depth)
+  job = Job.new(columns, width, bank, loose, compacted, elevations)
+  job.with_files(() => {
+    result = run_site(job.options())
     if job.skipped_cells() == rows * columns {
       expect result
         == CommandResult { exit_code: 1, stderr: "cutfill: every cell has a missing elevation\n" }
@@ -174,6 +185,11 @@ test "the printed moves bring the site to grade, and every printed number agrees
     }
   })
 }
+
+// The marks are the movable grid's, and so are 0 or 1000 mm.
+data Balancing { marks: List<Int?>, max_raise: Int, max_lower: Int, decimals: Places? = none }
+
+fn Balancing.step(self) -> Int { 10.pow(3 - (@decimals else 3)) }
 
 fn Job.shifted(self, marks: [Int?], shift: Int) -> Job {
   proposed = List<Int?>.filled_by(marks.size, cell => {
@@ -194,7 +210,9 @@ fn Job.imbalance(self) -> Int {
 }
 
 // Tries each shift of whole steps. Returns the best, and the lines that should tell of it.
-fn Job.best_shift(self, marks: [Int?], max_raise: Int, max_lower: Int, step: Int) -> (Int, Text) {
+fn Job.best_shift(self, balancing: Balancing) -> (Int, Text) {
+  Balancing { marks, max_raise, max_lower, .. } = balancing
+  step = balancing.step()
   var allowed = List<(Int, Int, Int)>(), others = List<Int>()
   for shift in -max_lower - step..=max_raise + step {
     if shift % step != 0 { continue }
@@ -217,6 +235,28 @@ fn Job.best_shift(self, marks: [Int?], max_raise: Int, max_lower: Int, step: Int
   (best, lines)
 }
 
+// Runs the command, which saves the grade as the file "grade".
+fn Job.run_balancing(self, balancing: Balancing) -> CommandResult {
+  scenarios.write_file("movable", "{@csv_of(balancing.marks)}\n")
+  run_site(
+    "{@options()} --movable movable --save-grade grade"
+      + " --max-raise {Thousandths.units(balancing.max_raise)}"
+      + " --max-lower {Thousandths.units(balancing.max_lower)}"
+      + (balancing.decimals.map(decimals => " --grade-decimals {decimals}") else "")
+  )
+}
+
+// Expects that run to have saved the best grade, and printed what planning that file does.
+fn Job.expect_best_grade(self, balancing: Balancing, result: CommandResult) {
+  (best, last_lines) = @best_shift(balancing)
+  graded = @shifted(balancing.marks, best)
+  expect scenarios.read_file("grade") == "{@csv_of(graded.proposed, balancing.decimals else 3)}\n"
+
+  again = run_command("existing grade {@options()}")
+  graded.expect_report(again.stdout, again.stderr)
+  expect result == CommandResult { stdout: again.stdout, stderr: again.stderr + last_lines }
+}
+
 type Reach = Int where 0 <= it <= 60
 
 test "the best shift is told, saved and planned, and the saved grade gives the same plan" (
@@ -232,20 +272,10 @@ test "the best shift is told, saved and planned, and the saved grade gives the s
   var rng = random.new(seed)
   loose = rng.between(1, min(bank, compacted))
   cells = rows * columns
-  elevations = List<Int?>.filled_by(2 * cells, _ => {
-    if rng.chance(0.05) { none } else { rng.between(-30, 30) }
-  })
-
+  elevations = draw_elevations(edit rng, 2 * cells, depth: 30)
+  job = Job.new(columns, width, bank, loose, compacted, elevations)
   marks = List<Int?>.filled_by(cells, _ => if rng.chance(0.7) { 1000 } else { 0 })
-  job = Job {
-    columns,
-    width,
-    bank,
-    loose,
-    compacted,
-    existing: elevations[..cells],
-    proposed: elevations[cells..],
-  }
+  balancing = Balancing { marks, max_raise, max_lower }
 
   var can_move = false
   for cell, mark in marks {
@@ -254,35 +284,14 @@ test "the best shift is told, saved and planned, and the saved grade gives the s
     }
   }
 
-  (best, last_lines) = job.best_shift(marks, max_raise, max_lower, step: 1)
-  scenarios.run(main.main, autostart: false, () => {
-    scenarios.write_file("existing", job.csv_of(job.existing))
-    scenarios.write_file("proposed", job.csv_of(job.proposed))
-    scenarios.write_file("movable", job.csv_of(marks))
-    soil = "--bank {bank} --loose {loose} --compacted {compacted}"
-    options = "--cell-size {Thousandths.units(width)} {soil} --missing skip"
-    limits = "--max-raise {Thousandths.units(max_raise)} --max-lower {Thousandths.units(max_lower)}"
-    result =
-      run_command("existing proposed {options} {limits} --movable movable --save-grade grade")
-
-    if not can_move {
-      expect result.exit_code == 1 and result.stdout == "" and scenarios.read_file("grade") is none
+  job.with_files(() => {
+    result = job.run_balancing(balancing)
+    if can_move {
+      job.expect_best_grade(balancing, result)
     } else {
-      graded = job.shifted(marks, best)
-      expect scenarios.read_file("grade") == job.csv_of(graded.proposed)
-
-      again = run_command("existing grade {options}")
-      graded.expect_report(again.stdout, again.stderr)
-      expect result == CommandResult { stdout: again.stdout, stderr: again.stderr + last_lines }
+      expect result.exit_code == 1 and result.stdout == "" and scenarios.read_file("grade") is none
     }
   })
-}
-
-type Places = Int where 1 <= it <= 3
-
-fn level_text(mm: Int, decimals: Places) -> Text {
-  digits = mm.abs() % 1000 / 10.pow(3 - decimals)
-  "{if mm < 0 { "-" } else { "" }}{mm.abs() / 1000}.{digits.zero_pad(decimals)}"
 }
 
 test "a site is refused just if a proposed level is too fine, and otherwise shifts by whole steps" (
@@ -309,45 +318,21 @@ test "a site is refused just if a proposed level is too fine, and otherwise shif
 
   marks = List<Int?>.filled_by(cells, cell => if cell == 0 or rng.chance(0.7) { 1000 } else { 0 })
   (max_raise, max_lower) = (rng.between(0, 5 * unit), rng.between(0, 5 * unit))
-  job = Job {
-    columns,
-    width: 10_000,
-    bank: 1800,
-    loose: 1440,
-    compacted: 2000,
-    existing: elevations[..cells],
-    proposed: elevations[cells..],
-  }
+  (width, bank, loose, compacted) = (10_000, 1800, 1440, 2000)
+  job = Job.new(columns, width, bank, loose, compacted, elevations)
+  balancing = Balancing { marks, max_raise, max_lower, decimals }
+  too_fine = job.proposed.find_where(level => level is some(mm) and mm % balancing.step() != 0)
 
-  step = 10.pow(3 - decimals)
-  scenarios.run(main.main, autostart: false, () => {
-    scenarios.write_file("existing", job.csv_of(job.existing))
-    scenarios.write_file("proposed", job.csv_of(job.proposed))
-    scenarios.write_file("movable", job.csv_of(marks))
+  job.with_files(() => {
     scenarios.write_file("grade", "older\n")
-    options = "--cell-size 10 --bank 1800 --loose 1440 --compacted 2000 --missing skip"
-    limits = "--max-raise {Thousandths.units(max_raise)} --max-lower {Thousandths.units(max_lower)}"
-    result = run_command(
-      "existing proposed {options} {limits} --movable movable --save-grade grade "
-        + "--grade-decimals {decimals}"
-    )
-
-    if job.proposed.find_where(level => level is some(mm) and mm % step != 0) is some(cell) {
+    result = job.run_balancing(balancing)
+    if too_fine is some(cell) {
       expect result.exit_code == 1 and result.stdout == ""
       expect result.stderr.contains("row {cell / columns + 1}, column {cell % columns + 1} ")
       expect result.stderr.contains("--grade-decimals")
         and scenarios.read_file("grade") == "older\n"
     } else {
-      expect result.exit_code == 0
-      (best, last_lines) = job.best_shift(marks, max_raise, max_lower, step)
-      graded = job.shifted(marks, best)
-      levels = graded.proposed.map(level => level.map(mm => level_text(mm, decimals)) else "NA")
-      expect scenarios.read_file("grade")
-        == levels.chunks(columns).map(row => "{row.join(",")}\n").join("")
-
-      again = run_command("existing grade {options}")
-      graded.expect_report(again.stdout, again.stderr)
-      expect result == CommandResult { stdout: again.stdout, stderr: again.stderr + last_lines }
+      job.expect_best_grade(balancing, result)
     }
   })
 }
