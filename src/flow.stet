@@ -5,7 +5,7 @@
 // is a plan. Swapping one edge at a time for a better one makes it a cheap plan.
 import random
 import ./grid { Shape }
-import ./routes { routes_along }
+import ./pairing { leaves_first, routes_along }
 
 internal type FlowTree {
   shape: Shape,
@@ -132,22 +132,6 @@ fn FlowTree.new(shape: Shape, take parent: List<Size>, excess: [i128]) -> FlowTr
   FlowTree { shape, parent, flow, length, rng: random.new(0), last_visit: List.filled(root, 0) }
 }
 
-// Lists the cells so that each comes before its parent.
-internal fn leaves_first(parent: [Size]) -> List<Size> {
-  var children_left = List.filled(parent.size + 1, 0), order = List<Size>()
-  for node in parent { children_left[node] += 1 }
-  for start in 0..parent.size {
-    var cell = start
-    while cell <= start and children_left[cell] == 0 {
-      order.push(cell)
-      cell = parent[cell]
-      children_left[cell] -= 1
-    }
-  }
-
-  order
-}
-
 // What it costs to send a little more soil from a cell to its parent. Against the flow, that's a
 // saving.
 fn FlowTree.cost_up(self, cell: Size) -> Int {
@@ -159,6 +143,7 @@ fn FlowTree.cost_up(self, cell: Size) -> Int {
 fn FlowTree.costs_to_root(self) -> List<Int> {
   var costs = List.filled(@parent.size + 1, 0)
   for cell in reverse leaves_first(@parent) { costs[cell] = costs[@parent[cell]] + @cost_up(cell) }
+
   costs
 }
 
