@@ -3,6 +3,32 @@
 // The flow runs along a tree. Its nodes are the cells, and its root is everywhere off the site.
 // Whatever a branch has over goes up to its parent, and whatever it lacks comes down, so any tree
 // is a plan. Swapping one edge at a time for a better one makes it a cheap plan.
+//
+// - A cell's *excess* is its cut less its fill.
+// - A flow's *cost* is mass times length, added up. A trip off the site is free.
+// - A *hop* is a move of a chess king or knight. The search looks for better edges among those.
+// - The search also gives each cell a cost: what it takes to send a little more soil to the root. A
+//   *shortcut* is a hop, or a trip off the site, that's shorter than the drop in cost along it.
+// - A *pass* tries a shortcut from each cell that has one.
+// - A *check*, between passes, asks whether the hauls are short enough to stop.
+//
+// Why the hauls are within 3% of the least possible, on a site of any size:
+//
+// 1. The best flow made of hops costs at most 2.75% more than the best straight hauls. Every
+//    direction is within about 13.28° of a hop's, so each of those hauls could follow a path of
+//    hops that's at most 1 / cos(13.28°) times as long.
+// 2. Any costs for the cells that leave no shortcut give a lower bound on every flow made of hops.
+//    All soil goes at least as far as the drop in cost between its ends. Whichever way it flows,
+//    those drops add up to the sum of each cell's excess times its cost, so that sum is the bound.
+// 3. The straight hauls that a tree stands for cost no more than its flow. `routes_along` pairs the
+//    cells so that each edge is crossed by just that flow, and a straight line is never longer than
+//    the way through the tree.
+// 4. The search stops in one of two ways. Either a check finds that those hauls are within 0.2% of
+//    a lower bound, or a pass finds no shortcut. In the second case, the tree's own costs give a
+//    bound by 2. It's just what the tree's flow costs, so by 3 the hauls are no more than that.
+//
+// Either way, the hauls are at most 1.002 × 1.0275 times the least possible, which is under 1.03.
+// flow.tests tries 1, 2 and 4, and routes.tests compares the hauls with an exact solver's.
 import random
 import ./grid { Shape }
 import ./pairing { leaves_first, routes_along }
@@ -38,22 +64,21 @@ fn length_between(shape: Shape, first: Size, second: Size) -> Int {
   length_of(to.row - from.row, to.column - from.column)
 }
 
-data Step { down: Int, across: Int, length: Int }
+data Hop { down: Int, across: Int, length: Int }
 
-// The 16 moves of a chess king and knight. No direction is more than 13.3° from one of them, so a
-// path of these steps is at most 1 / cos(13.3°), or 2.8%, longer than the straight line.
-const steps: List<Step> = list_steps()
+// The 16 moves of a chess king and knight.
+const hops: List<Hop> = list_hops()
 
 // Those that lead to an earlier cell, and those that lead to a later one.
-const backward_steps: List<Step> = steps.filter(step => (step.down, step.across) < (0, 0))
-const forward_steps: List<Step> = steps.filter(step => (step.down, step.across) > (0, 0))
+const backward_hops: List<Hop> = hops.filter(hop => (hop.down, hop.across) < (0, 0))
+const forward_hops: List<Hop> = hops.filter(hop => (hop.down, hop.across) > (0, 0))
 
-fn list_steps() -> List<Step> {
-  var found = List<Step>()
+fn list_hops() -> List<Hop> {
+  var found = List<Hop>()
   for down in -2..=2 {
     for across in -2..=2 {
       if down.gcd(across) == 1 {
-        found.push(Step { down, across, length: length_of(down, across) })
+        found.push(Hop { down, across, length: length_of(down, across) })
       }
     }
   }
@@ -61,18 +86,18 @@ fn list_steps() -> List<Step> {
   found
 }
 
-// On a large site, nearly all of the passes would go on the last 0.2%. With the 2.8% that `steps`
-// may add, stopping there leaves the cost within 3% of the least that straight hauls allow.
+// How far above the lower bound a check lets the hauls be. On a large site, nearly all of the
+// passes would go on that last 0.2%.
 const near_enough = 1.002
 
 // A check takes about as long as two passes.
 const passes_per_check = 8
 
-// A coarser grid's answer is often near enough already, and on a grid this large, that saves much.
-// A smaller one gets some passes anyway, which also leave a better start for a finer one.
+// A grid this large gets a check before its first pass, since a coarser grid's answer is often near
+// enough already. A smaller one gets some passes anyway, which leave a finer one a better start.
 const cells_to_check_first = 500_000
 
-// `excess` is each cell's cut less its fill. What's left over in all leaves the site.
+// Whatever `excess` adds up to leaves the site.
 internal fn FlowTree.cheap(shape: Shape, excess: [i128]) -> FlowTree {
   require excess.size == shape.rows * shape.columns and excess.sum() >= 0
 
@@ -150,7 +175,7 @@ fn FlowTree.costs_to_root(self) -> List<Int> {
 // Tries the most promising shortcut from each cell, and returns whether another pass is needed.
 //
 // The costs go stale as the tree changes, but they only pick what to try. A pass that finds nothing
-// to try has seen the true ones, and so shows that no flow made of `steps` is cheaper.
+// to try has changed nothing, and so has seen the true ones.
 //
 // On a long site, it's easy to link the rows into one chain, and then walk it for every cell. So
 // the cells are taken in shuffled runs, and long walks wait for a later pass, when few are still
@@ -180,18 +205,18 @@ fn FlowTree.improve(edit self) -> Bool {
 
 data Shortcut { to: Size, length: Int, cost: Int }
 
-// The cheapest way to the root that starts with one step, or that leaves the site at once for free.
-inline fn best_shortcut(shape: Shape, costs: [Int], cell: Size, tried: [Step] = steps) -> Shortcut {
+// The cheapest way to the root that starts with one hop, or that leaves the site at once for free.
+inline fn best_shortcut(shape: Shape, costs: [Int], cell: Size, tried: [Hop] = hops) -> Shortcut {
   row = cell / shape.columns
   column = cell % shape.columns
   var best = Shortcut { to: costs.size - 1, length: 0, cost: 0 }
   is_inside = 2 <= row < shape.rows - 2 and 2 <= column < shape.columns - 2
-  for step in tried {
+  for hop in tried {
     if is_inside
-        or (0 <= row + step.down < shape.rows and 0 <= column + step.across < shape.columns) {
-      to = cell + step.down * shape.columns + step.across
-      cost = step.length + costs[to]
-      if cost < best.cost { best = Shortcut { to, length: step.length, cost } }
+        or (0 <= row + hop.down < shape.rows and 0 <= column + hop.across < shape.columns) {
+      to = cell + hop.down * shape.columns + hop.across
+      cost = hop.length + costs[to]
+      if cost < best.cost { best = Shortcut { to, length: hop.length, cost } }
     }
   }
 
@@ -209,35 +234,48 @@ fn FlowTree.haul_cost(self, excess: [i128]) -> F64 {
   total
 }
 
-// No flow made of `steps` costs less than this. Once the cells' costs are lowered until no shortcut
-// is left, any move is at least as long as the drop in cost between its ends.
+// No flow made of hops costs less than this.
 fn FlowTree.lower_bound(self, excess: [i128]) -> F64 {
   var costs = @costs_to_root()
   remove_shortcuts(@shape, edit costs)
-
-  // That's still so if the other cells' costs then fall as far as those of the cut allow, and the
-  // bound is tighter. Upside down, that's the same job again.
-  lowest = costs.min() else panic("the root has a cost")
-  for cell, mass in excess {
-    costs[cell] = if mass > 0 { lowest - costs[cell] } else { 0 }
-  }
-
-  remove_shortcuts(@shape, edit costs)
+  lower_all_but_cut(@shape, edit costs, excess)
 
   var total = 0.0
-  for cell, mass in excess { total += F64(mass) * F64(lowest - costs[cell]) }
+  for cell, mass in excess { total += F64(mass) * F64(costs[cell]) }
   total
 }
 
-// Two sweeps are enough, since a shortest path can take all of its forward steps first.
+// Takes costs that leave no shortcut, and lowers those of the cells that aren't cut as far as they
+// can go without making one, or to the lowest of all. Fill has a negative excess, so that makes the
+// bound tighter.
+fn lower_all_but_cut(shape: Shape, edit costs: [Int], excess: [i128]) {
+  lowest = costs.min() else panic("the root has a cost")
+
+  // Those cells start at the lowest, and have to rise until no hop from the cut is a shortcut.
+  // `remove_shortcuts` only lowers, so it's given `lowest - cost`, which falls as the cost rises.
+  var mirrored = List.filled(costs.size, 0)
+  for cell, mass in excess {
+    if mass > 0 { mirrored[cell] = lowest - costs[cell] }
+  }
+
+  remove_shortcuts(shape, edit mirrored)
+
+  // A hop is as long in either direction, so the costs have a shortcut along one just if their
+  // mirror has it going back. And no cost ends above where it began, so no trip off the site has
+  // become a shortcut.
+  for cell in 0..excess.size { costs[cell] = lowest - mirrored[cell] }
+}
+
+// Lowers costs until no shortcut is left. Two sweeps are enough, since a shortest path can take all
+// of its forward hops first.
 fn remove_shortcuts(shape: Shape, edit costs: [Int]) {
   cells = costs.size - 1
   for cell in 0..cells {
-    costs[cell] = min(costs[cell], best_shortcut(shape, costs, cell, backward_steps).cost)
+    costs[cell] = min(costs[cell], best_shortcut(shape, costs, cell, backward_hops).cost)
   }
 
   for cell in reverse 0..cells {
-    costs[cell] = min(costs[cell], best_shortcut(shape, costs, cell, forward_steps).cost)
+    costs[cell] = min(costs[cell], best_shortcut(shape, costs, cell, forward_hops).cost)
   }
 }
 

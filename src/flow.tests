@@ -44,8 +44,8 @@ test "two sweeps leave no shortcut, whatever the costs" (rows: Side, columns: Si
   for cell in 0..rows * columns { expect costs[cell] <= best_shortcut(shape, costs, cell).cost }
 }
 
-// This and the tests above are the two halves of the argument that the 3% bound holds at any size.
-test "in any direction, the detour of the steps and an early stop come to under 3%" {
+// This is the first point of the argument in flow.stet, and its last sum.
+test "in any direction, the detour of the hops and an early stop come to under 3%" {
   side = 81
   shape = Shape { rows: side, columns: side }
   centre = side * side / 2
@@ -64,7 +64,7 @@ test "in any direction, the detour of the steps and an early stop come to under 
 
   for cell in 0..side * side {
     straight = F64(cell / side - side / 2).hypot(F64(cell % side - side / 2))
-    by_steps = F64(costs[cell] + head_start) / length_scale
-    expect straight <= by_steps and by_steps * near_enough <= straight * 1.03
+    by_hops = F64(costs[cell] + head_start) / length_scale
+    expect straight <= by_hops and by_hops * near_enough <= straight * 1.03
   }
 }
