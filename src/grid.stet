@@ -116,29 +116,9 @@ pub fn Grid.of_rows(rows: [List<Metres?>]) -> Grid fails GridError {
   Grid { shape: Shape { rows: rows.size, columns }, elevations }
 }
 
-// Whether `after` is that many millimetres above `before`, or both are missing.
-internal spec fn is_shifted(before: Metres?, after: Metres?, millimetres: Int) -> Bool {
-  match before {
-    some(metres) => after is some(shifted) and shifted.units == metres.units + millimetres
-    none => after is none
-  }
-}
-
-// Adds `shift` to the elevation of each movable cell that has one.
-internal fn Grid.shifted(self, is_movable: [Bool], shift: Metres) -> Grid {
-  claim result.shape == @shape
-  claim every cell in 0..@elevations.size {
-    is_shifted(
-      @elevations[cell],
-      result.elevations[cell],
-      if is_movable[cell] { shift.units } else { 0 },
-    )
-  }
-
-  var elevations = copy @elevations
-  for cell, elevation in @elevations {
-    if is_movable[cell] and elevation is some(metres) { elevations[cell] = metres + shift }
-  }
+// A grid of the same shape, with other elevations.
+internal fn Grid.with_elevations(self, take elevations: List<Metres?>) -> Grid {
+  proved require elevations.size == @elevations.size
 
   Grid { shape: @shape, elevations }
 }

@@ -1,5 +1,5 @@
 // Raises or lowers a proposed grade until the site balances, or as near as it may.
-import ./grid { Grid, Metres, Position, Shape, is_all_ground, is_shifted }
+import ./grid { Grid, Metres, Position, Shape, is_all_ground }
 import ./shift { Cell, Choice, Limits, best_shift, is_best, is_held_back, surplus }
 import ./site { CellSize, Missing, Site, SiteError, check_site }
 import ./soil { Micrograms, Soil }
@@ -43,6 +43,14 @@ spec fn cells_of(existing: Grid, proposed: Grid, movable: Grid?) -> [Cell] {
       is_movable: may_move(movable, at),
     }
   })
+}
+
+// Whether `after` is that many millimetres above `before`, or both are missing.
+spec fn is_shifted(before: Metres?, after: Metres?, millimetres: Int) -> Bool {
+  match before {
+    some(metres) => after is some(shifted) and shifted.units == metres.units + millimetres
+    none => after is none
+  }
 }
 
 // Shifts the grade by the whole steps that leave the least mass to bring in or haul away. It
@@ -119,7 +127,7 @@ pub fn Regrade.new(
 
   prove cells == given
   Choice { shift, is_limited } = best_shift(cells, soil, limits)
-  grade = proposed.shifted(is_movable, shift)
+  grade = shift_grade(proposed, is_movable, shift)
   site = Site.new(existing, grade, cell_size, soil, missing)
   prove every at in 0..cells.size {
     site.cut[at] - site.fill[at]
@@ -144,6 +152,25 @@ fn movable_cells(movable: Grid, shape: Shape) -> List<Bool> fails MovableError {
   }
 
   movable.elevations.map(mark => mark == 1)
+}
+
+// Adds `shift` to the elevation of each movable cell that has one.
+fn shift_grade(grade: Grid, is_movable: [Bool], shift: Metres) -> Grid {
+  claim result.shape == grade.shape
+  claim every cell in 0..grade.elevations.size {
+    is_shifted(
+      grade.elevations[cell],
+      result.elevations[cell],
+      if is_movable[cell] { shift.units } else { 0 },
+    )
+  }
+
+  var elevations = copy grade.elevations
+  for cell, elevation in grade.elevations {
+    if is_movable[cell] and elevation is some(metres) { elevations[cell] = metres + shift }
+  }
+
+  grade.with_elevations(elevations)
 }
 
 // If each cell's surplus is its cut less its fill, then so is the site's.
