@@ -1,5 +1,5 @@
-// A rectangular grid of elevations, and how to read one from CSV.
-import csv
+// A rectangular grid of elevations. grid_from_csv.stet reads one from CSV.
+part grid_from_csv
 
 // A length or an elevation, to the millimetre.
 pub type Metres = Decimal(3)
@@ -123,73 +123,12 @@ internal fn Grid.with_elevations(self, take elevations: List<Metres?>) -> Grid {
   Grid { shape: @shape, elevations }
 }
 
+// No real ground lies outside these limits.
+internal const lowest_ground: Metres = -900
+internal const highest_ground: Metres = 9000
+
 internal spec fn is_all_ground(elevations: [Metres?]) -> Bool {
   every elevation in elevations {
     if elevation is some(metres) { -900 <= metres <= 9000 }
   }
-}
-
-const byte_order_mark = "\u{feff}"
-
-// Reads a line of elevations for each row, with no header, and rounds them to the millimetre. One
-// that's then below -900 m or above 9000 m is missing. A header that counts 0,1,2 is refused.
-pub fn Grid.from_csv(text: Str) -> Grid fails GridError | csv.ParseError {
-  // However it's written, no number outside the limits is taken for ground.
-  claim if succeeds { is_all_ground(result.elevations) }
-
-  var reader = csv.reader_with_blank_lines(text.trim_prefix(byte_order_mark), ',')
-  var rows = List<List<Metres?>>(), has_header = false
-  while reader.next() {
-    invariant every earlier in rows { is_all_ground(earlier) }
-
-    // In a grid with one column, a blank line is a missing elevation. In any other, it's spacing.
-    is_blank = reader.row.size == 1 and reader.row[0].is_blank()
-    if is_blank and rows.first() is some(first) and first.size > 1 { continue }
-
-    // Only a line with a row below it can be a header.
-    if has_header { fail :header }
-    has_header = rows.is_empty() and numbers_columns(reader.row)
-
-    var row = List<Metres?>()
-    for at, cell in reader.row {
-      row.push(read_elevation(cell.trim(), Position { row: rows.size + 1, column: at + 1 }))
-    }
-
-    rows.push(row)
-  }
-
-  Grid.of_rows(rows)
-}
-
-// Whether a line counts 0,1,2 and so on, as an export's header does. That has a blank corner if the
-// rows are numbered too.
-fn numbers_columns(line: [Text]) -> Bool {
-  numbers = if line.first() is some(corner) and corner.is_blank() { line[1..] } else { line }
-  for at, cell in numbers {
-    if cell.has('.') or cell.trim().to_float() != F64(at) { return false }
-  }
-
-  numbers.size >= 3
-}
-
-// Where it has no data, survey software writes a number that no ground could have. No list of those
-// markers is complete, so any number outside these limits is taken for one.
-type Ground = Metres where lowest_ground <= it <= highest_ground
-
-internal const lowest_ground: Metres = -900
-internal const highest_ground: Metres = 9000
-
-fn read_elevation(text: Str, position: Position) -> Ground? fails GridError {
-  if text.lower_ascii() is "" | "na" | "nan" { return none }
-  if Metres.read(text) is some(exact) { return Ground.of(exact) }
-
-  // A number that's too large for a float, or for Metres, is outside the limits too.
-  number = text.parse_float() catch e {
-    match e {
-      :too_large => return none
-      :malformed => fail :not_an_elevation(position)
-    }
-  }
-
-  Ground.of(try Metres.from_float(number, :half_even))
 }
