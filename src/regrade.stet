@@ -1,4 +1,6 @@
 // Raises or lowers a proposed grade until the site balances, or as near as it may.
+part proofs/regrade
+
 import ./grid { Grid, Metres, Position, Shape, is_all_ground }
 import ./shift { Cell, Choice, Limits, best_shift, is_best, is_held_back, surplus }
 import ./site { CellSize, Missing, Site, SiteError, check_site }
@@ -109,49 +111,46 @@ pub fn Regrade.new(
   claim never panics
   claim terminates
 
+  // `Site.new` checks this again, but can't be called until the shift is known, since the limit on
+  // mass goes by the shifted grade. The steps before it need grids of one shape, and a fault in the
+  // site is named before one in `movable`. The count of skipped cells isn't needed here.
   _ = check_site(existing, proposed, soil, missing)
-  is_movable = match movable {
-    some(grid) => movable_cells(grid, existing.shape)
-    none => List.filled(existing.elevations.size, true)
+
+  is_movable = movable_cells(movable, existing)
+  cells = list_cells(existing, proposed, is_movable)
+  if not cells.any(cell => cell.can_balance()) { fail MovableError.nothing_to_move }
+
+  Choice { shift, is_limited } = best_shift(cells, soil, limits)
+  grade = shift_grade(proposed, is_movable, shift)
+  site = Site.new(existing, grade, cell_size, soil, missing)
+
+  // The shift was chosen for the cells that the claims name, and the site has their surplus.
+  spec area = cell_size.units * cell_size.units
+  prove cells == given
+  proof surplus_by_cells(cells, soil, shift.units, site.cut, site.fill, area)
+
+  Regrade { shift, is_limited, grade, site }
+}
+
+// Whether each of the site's cells may move.
+fn movable_cells(movable: Grid?, existing: Grid) -> List<Bool> fails MovableError {
+  marks = movable else return List.filled(existing.elevations.size, true)
+  if marks.shape != existing.shape { fail :different_shape(marks.shape, existing.shape) }
+  if marks.elevations.find_where(mark => mark != 0 and mark != 1) is some(cell) {
+    fail :not_one_or_zero(marks.shape.position(cell))
   }
 
-  cells = List.filled_by(existing.elevations.size, at => {
+  marks.elevations.map(mark => mark == 1)
+}
+
+fn list_cells(existing: Grid, proposed: Grid, is_movable: [Bool]) -> List<Cell> {
+  List.filled_by(existing.elevations.size, at => {
     Cell {
       existing: existing.elevations[at],
       proposed: proposed.elevations[at],
       is_movable: is_movable[at],
     }
   })
-
-  if not cells.any(cell => cell.can_balance()) { fail MovableError.nothing_to_move }
-
-  prove cells == given
-  Choice { shift, is_limited } = best_shift(cells, soil, limits)
-  grade = shift_grade(proposed, is_movable, shift)
-  site = Site.new(existing, grade, cell_size, soil, missing)
-  prove every at in 0..cells.size {
-    site.cut[at] - site.fill[at]
-      == cells[at].surplus(soil, shift.units) * (cell_size.units * cell_size.units)
-  }
-
-  proof surplus_by_cells(
-    cells,
-    soil,
-    shift.units,
-    site.cut,
-    site.fill,
-    cell_size.units * cell_size.units,
-  )
-  Regrade { shift, is_limited, grade, site }
-}
-
-fn movable_cells(movable: Grid, shape: Shape) -> List<Bool> fails MovableError {
-  if movable.shape != shape { fail :different_shape(movable.shape, shape) }
-  if movable.elevations.find_where(mark => mark != 0 and mark != 1) is some(cell) {
-    fail :not_one_or_zero(shape.position(cell))
-  }
-
-  movable.elevations.map(mark => mark == 1)
 }
 
 // Adds `shift` to the elevation of each movable cell that has one.
@@ -171,23 +170,4 @@ fn shift_grade(grade: Grid, is_movable: [Bool], shift: Metres) -> Grid {
   }
 
   grade.with_elevations(elevations)
-}
-
-// If each cell's surplus is its cut less its fill, then so is the site's.
-proof fn surplus_by_cells(
-  cells: [Cell],
-  soil: Soil,
-  shift: Int,
-  cut: [Micrograms],
-  fill: [Micrograms],
-  area: Int,
-) {
-  require cut.size == cells.size and fill.size == cells.size
-  require every at in 0..cells.size { cut[at] - fill[at] == cells[at].surplus(soil, shift) * area }
-  claim cut.sum() - fill.sum() == surplus(cells, soil, shift) * area
-
-  last = cells.size - 1
-  if last >= 0 {
-    surplus_by_cells(cells[..last], soil, shift, cut[..last], fill[..last], area)
-  }
 }
