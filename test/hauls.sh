@@ -6,18 +6,17 @@
 # soil only straight down a slope, so each haul is as long as its drop, and it exports only from the
 # top. Any other plan has at least as much mass times drop, and no haul is shorter than its drop.
 set -eu
+. "$(dirname "$0")/helpers.sh"
 
 # A fold is FOLD cells wide, and the roof falls along lines of DOWN rows for ACROSS columns.
 # A balance of "shortage" swaps cut and fill, which leaves the hauls as long.
-# Usage: try_site ROWS COLUMNS FOLD DOWN ACROSS balanced|surplus|shortage
-try_site() {
-  least=$(awk -v rows="$1" -v columns="$2" -v fold="$3" -v down="$4" -v across="$5" -v balance="$6" '
-    # Each awk has its own rand(), and this gives the same site on all of them.
-    function below(limit) { seed = (seed * 16807) % 2147483647; return seed % limit }
+# Usage: try_roof ROWS COLUMNS FOLD DOWN ACROSS balanced|surplus|shortage
+try_roof() {
+  least=$(awk -v rows="$1" -v columns="$2" -v fold="$3" -v down="$4" -v across="$5" \
+    -v balance="$6" "$random_functions"'
     function to_valley(at) { return fold - at % (2 * fold) }
     function abs(x) { return x < 0 ? -x : x }
     BEGIN {
-      seed = 1
       top = 0.8 * fold * (down + across)
       for (row = 0; row < rows; row++) for (column = 0; column < columns; column++) {
         if (down * abs(to_valley(row)) + across * abs(to_valley(column)) > top) {
@@ -59,13 +58,13 @@ try_site() {
   ' moves.csv
 }
 
-# Hauls of 1 row for 4 columns are about the furthest from any step that the search takes.
-try_site 1000 1000 300 1 4 surplus
-try_site 301 299 40 4 1 shortage
-try_site 257 513 100 2 3 balanced
+# Hauls of 1 row for 4 columns are about the furthest from any hop that the search takes.
+try_roof 1000 1000 300 1 4 surplus
+try_roof 301 299 40 4 1 shortage
+try_roof 257 513 100 2 3 balanced
 
-try_site 1 200000 30000 0 1 surplus
-try_site 200001 1 500 1 0 shortage
-try_site 3 50001 4000 0 1 balanced
-try_site 30000 7 900 1 0 surplus
-try_site 24 8000 12 1 4 shortage
+try_roof 1 200000 30000 0 1 surplus
+try_roof 200001 1 500 1 0 shortage
+try_roof 3 50001 4000 0 1 balanced
+try_roof 30000 7 900 1 0 surplus
+try_roof 24 8000 12 1 4 shortage
