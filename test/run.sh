@@ -38,12 +38,6 @@ for name in absent/grade.csv existing.csv/grade.csv .; do
   [ ! -s out ] || { echo "moves were printed though $name wasn't saved"; exit 1; }
 done
 
-# Saving the grade to the file that the moves or the totals go to would lose them.
-expect_exit 2 "$PROGRAM" existing.csv proposed.csv "$@" --max-lower 0.02 --save-grade out
-expect_text err '--save-grade would overwrite the moves'
-expect_exit 2 "$PROGRAM" existing.csv proposed.csv "$@" --max-lower 0.02 --save-grade err
-expect_text err '--save-grade would overwrite the totals'
-
 # A full disk mustn't leave part of a plan that looks like all of it.
 if [ -w /dev/full ]; then
   expect_exit 3 sh -c '"$@" > /dev/full' sh "$PROGRAM" existing.csv proposed.csv "$@"

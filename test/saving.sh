@@ -54,6 +54,12 @@ for streams in '> out 2> err' '>> out 2> err' '2> out > err' '2>> out > err' '> 
   expect_delivered /dev/fd/3 "$streams 3> other"
 done
 
+# The message says what would have been lost.
+expect_refused out '> out 2> err'
+grep -qF -- '--save-grade would overwrite the moves' err || fail "the moves aren't named"
+expect_refused err '> out 2> err'
+grep -qF -- '--save-grade would overwrite the totals' err || fail "the totals aren't named"
+
 # This only looks like the name of a stream.
 if [ -d /proc/self/cwd ]; then expect_refused /proc/self/cwd/out '> out 2> err'; fi
 
