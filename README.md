@@ -232,15 +232,15 @@ The command:
   sums are checked as it runs, and whatever routes it picks, the proofs above hold.
 - **The 3% bound on hauls.** src/flow.stet argues that it holds at any size. It's compared with an
   exact solver on dense sites of up to 11 by 11, and on sparse ones up to 1,500 cells long.
-  test/hauls.sh compares it with sites that are built around a known best plan, up to 1,000 by 1,000
+  test/hauls_within_3_percent.sh compares it with sites that are built around a known best plan, up to 1,000 by 1,000
   and 200,000 cells long.
-- **Speed.** test/slopes.sh allows 30 s for each of its even slopes, test/speed.sh allows a minute for
+- **Speed.** test/slopes.sh allows 30 s for each of its even slopes, test/strips_in_a_minute.sh allows a minute for
   each of its long strips, and slow/times.sh times the kinds of ground in the table above. No bound is
   known for every site.
 - **That the kinds of volume can't be mixed.** The compiler enforces it, and test/volumes.sh checks
   that it refuses to pass, add, compare or cast one as another. A caller can still convert on purpose,
   as with `.units` or `from_decimal`.
-- **That a plan can't be mixed with another site.** The compiler enforces it, and test/sites.sh checks
+- **That a plan can't be mixed with another site.** The compiler enforces it, and test/plan_keeps_its_site.sh checks
   that it refuses to measure a plan on one, or to give a plan its moves or distances.
 - **Reading CSV:** that each number lands in its own row and column, how it's rounded, which
   cells count as missing, and which first lines are refused as headers.
