@@ -1,14 +1,33 @@
 # cutfill
 
-A Stet library, and a small command, that plans the soil moves that grade a building site. It
-compares grids of existing and proposed elevations, says which cells send soil to which, and gives
-each move as a mass and as bank, loose and compacted volumes. It can also raise or lower the
-grade until the site balances.
+cutfill plans the soil moves that grade a building site. You give it a grid of the ground's existing
+elevations, and a grid of the proposed ones, which are called the *grade*. It says which cells send
+soil to which, and how much soil has to be brought in or hauled away. It can also raise or lower the
+grade until the site balances, so that it needs neither. It's a Stet library, with a small command.
 
-## The command
+Soil that's dug from ground above the grade is *cut*, and soil that's packed onto ground below it is
+*fill*. The same soil has three volumes on its way from one to the other:
 
-`stet build` writes it to tmp/main. This site has 260 m³ of cut and 260 m³ of fill, and is still short:
+- Its *bank* volume is the room that it takes as it lies undisturbed. Cut is measured this way.
+- Its *loose* volume is the room that it takes in the truck, once it's been dug.
+- Its *compacted* volume is the room that it takes once it's placed. Fill is measured this way.
 
+Only the soil's mass stays the same. So you give a density for each of the three, and cutfill
+balances the site by mass, and reports each move as a mass and as all three volumes.
+
+## Planning a site
+
+Run `stet build` in this folder, which writes the command to tmp/main. The example is a slope of
+three cells by three, each 10 m wide, that's to be level at 100 m:
+
+    $ cat example/existing.csv
+    101.2,100.8,100.0
+    100.6,100.0,99.4
+    100.0,99.3,98.7
+    $ cat example/proposed.csv
+    100,100,100
+    100,100,100
+    100,100,100
     $ tmp/main example/existing.csv example/proposed.csv \
         --cell-size 10 --bank 1800 --loose 1440 --compacted 2000
     kind,from_row,from_column,to_row,to_column,distance_m,mass_kg,bank_m3,loose_m3,compacted_m3
@@ -27,8 +46,12 @@ grade until the site balances.
     The site is short: bring in 36.111 loose m³.
     The average haul within the site is 20.69 m.
 
+The first move hauls 120,000 kg from row 1, column 2 to row 2, column 3, which is 14.14 m away. An
+`import` brings soil onto the site, and an `export` takes it away. This site has 260 m³ of cut and
+260 m³ of fill, and is still short, since its soil packs more tightly than it lay.
+
 - **Grids** are CSV files of the same shape, with no header. Each number is the elevation of a whole
-  square cell, in metres, and is rounded to the millimetre.
+  square cell, in metres, and is rounded to the millimetre. `--cell-size` is a cell's width in metres.
 - **A header** of column numbers is refused: a first line that counts `0,1,2` and so on to its end,
   with three numbers or more, no decimal points and a row below it. One blank cell may come first. If
   that line is ground, write `0.0,1.0,2.0`. Other numbered headers, such as `1,2,3` or `0,1`, row
@@ -65,9 +88,13 @@ The time depends on the ground. These are rough figures, for sites that nearly b
 
 ## Balancing a site
 
-Give a limit, and the grade is shifted to leave the least mass to bring in or haul away. Here the
-first column is a road, which stays put:
+If you say how far the grade may be raised or lowered, it's shifted to leave the least mass to bring
+in or haul away. Here the first column is a road, which stays put, so a third grid marks it with 0:
 
+    $ cat example/movable.csv
+    0,1,1
+    0,1,1
+    0,1,1
     $ tmp/main example/existing.csv example/proposed.csv \
         --cell-size 10 --bank 1800 --loose 1440 --compacted 2000 \
         --max-raise 0.5 --max-lower 0.5 --movable example/movable.csv \
@@ -107,7 +134,7 @@ first column is a road, which stays put:
   fixed or a skipped cell, the run is refused, and the first such cell is named. The existing
   elevations may be finer.
 
-To stake the site above to the centimetre:
+This saves the same site's grade for a surveyor who stakes it to the centimetre:
 
     $ tmp/main example/existing.csv example/proposed.csv \
         --cell-size 10 --bank 1800 --loose 1440 --compacted 2000 \
@@ -123,7 +150,8 @@ the ground at the shifted grade.
 
 ## The library
 
-Add it with `stet add THIS_FOLDER local/cutfill`. cutfill.stet lists its types.
+In your own Stet project, run `stet add FOLDER local/cutfill`, where FOLDER is the path of this one.
+cutfill.stet lists the library's types. This program plans a site of two cells:
 
 ```stet
 import local/cutfill { Grid, Loose, Plan, Site, Soil }
@@ -167,17 +195,14 @@ The shift is whole millimetres, unless the limits have `step: :centimetre` or `s
 
 ## What's proved
 
-The library's proofs start at rows of elevations, and stop at the values that it returns. No proof
-shows that the command hands it your files and options as you gave them, or that what's printed or
-saved matches its answer. Those jobs, most of reading CSV, and keeping hauls short are only tested.
-The proofs assume that memory doesn't run out.
+`stet prove` proves what's listed here for every input, assuming that memory doesn't run out. The
+library's proofs start at rows of elevations, and stop at the values that it returns.
 
-Grids and sites:
+### Grids and sites
 
 - `Grid.of_rows` accepts every rectangle that has a cell, and nothing else. It keeps each elevation
   in its own row and column, and a cell's number gives back that row and column.
-- A grid that's read from CSV holds no elevation below -900 m or above 9000 m. That such a number
-  becomes a missing elevation, and that the others are kept, is only tested.
+- A grid that's read from CSV holds no elevation below -900 m or above 9000 m.
 - `Site.new` refuses a site if its soil is heavier loose than in the bank or compacted, if the grids
   differ in shape, if an elevation is missing and you didn't ask to skip such cells, if every cell
   has a missing elevation, or if the cut or the fill is over the limit on mass. It accepts every
@@ -186,10 +211,10 @@ Grids and sites:
   what's lacking at compacted density. No cell has both.
 - A skipped cell is neither cut nor filled, and is counted once.
 
-Balancing, by `Regrade.new`:
+### Balancing, by `Regrade.new`
 
-- The shift is an allowed one: whole steps, within your limits, that raise no cell to above
-  9000 m and lower none to below -900 m. That the steps are 1, 10 and 100 mm is only tested.
+- The shift is an allowed one. It's whole steps, is within your limits, raises no cell to above
+  9000 m and lowers none to below -900 m.
 - No other allowed shift leaves less mass to bring in or haul away. Of two that tie, you get the one
   nearer 0.
 - `is_limited` is true just when a shift of whole steps that isn't allowed would leave less.
@@ -197,9 +222,9 @@ Balancing, by `Regrade.new`:
   elevation stays missing.
 - The site that you get is the one that `Site.new` makes of the shifted grade.
 - A movable grid is accepted only if it has the site's shape and holds only 1s and 0s.
-- It always ends, and never panics. That it accepts every site that it should is only tested.
+- It always ends, and never panics.
 
-Every plan that `Plan.new` returns:
+### Every plan that `Plan.new` returns
 
 - The moves take exactly its cut from each cell and bring it exactly its fill, and so leave it at its
   proposed elevation.
@@ -207,7 +232,7 @@ Every plan that `Plan.new` returns:
 - Shortage or surplus goes by mass, and no plan both imports and exports.
 - The three volumes of each move and each total match its mass, to the nearest litre.
 
-Distances in those plans:
+### Distances in those plans
 
 - A haul's distance is the straight line between its cells' centres on the site that was planned, to
   about 12 digits. An import or an export has none.
@@ -215,47 +240,57 @@ Distances in those plans:
   floating point works that out. Imports and exports don't count, and it's none just when nothing is
   hauled within the site.
 
-The command:
+### The command
 
-- A run fails if the moves or the totals can't be written. The exit code for that is only tested.
+- A run fails if the moves or the totals can't be written.
 - A grade is saved only once `Regrade.new` has accepted the site. If saving fails, the run fails and
   plans nothing.
-- A run with `--save-grade` succeeds only if a file was saved. That it's the file you named, and
-  holds the planned grade, is only tested.
+- A run with `--save-grade` succeeds only if a file was saved.
 - A grade is saved only if every elevation can be written exactly with the decimals that you asked
-  for. With 3, every grade can. The shifted grade fits just when the proposed one does. That a run
-  whose grade fits always goes on to save it is only tested.
+  for. With 3, every grade can. The shifted grade fits just when the proposed one does.
 
 ## What's only tested
 
-- **That planning ends without a panic,** on sites of up to a million cells. The search's indexes and
-  sums are checked as it runs, and whatever routes it picks, the proofs above hold.
-- **The 3% bound on hauls.** src/flow.stet argues that it holds at any size. It's compared with an
-  exact solver on dense sites of up to 11 by 11, and on sparse ones up to 1,500 cells long.
-  test/hauls_within_3_percent.sh compares it with sites that are built around a known best plan, up to 1,000 by 1,000
-  and 200,000 cells long.
-- **Speed.** test/slopes.sh allows 30 s for each of its even slopes, test/strips_in_a_minute.sh allows a minute for
-  each of its long strips, and slow/times.sh times the kinds of ground in the table above. No bound is
-  known for every site.
-- **That the kinds of volume can't be mixed.** The compiler enforces it, and test/volumes.sh checks
-  that it refuses to pass, add, compare or cast one as another. A caller can still convert on purpose,
-  as with `.units` or `from_decimal`.
-- **That a plan can't be mixed with another site.** The compiler enforces it, and test/plan_keeps_its_site.sh checks
-  that it refuses to measure a plan on one, or to give a plan its moves or distances.
-- **Reading CSV:** that each number lands in its own row and column, how it's rounded, which
-  cells count as missing, and which first lines are refused as headers.
-- **All that the command prints.** Each move, volume, distance and total is read back and checked, on
-  generated sites of up to 5 by 5, and on one of a million cells.
-- **That planning the saved grade gives the same moves and masses.** That's compared on generated sites
-  of up to 5 by 5, along with the file's text and the lines about the shift, and test/balance.sh
-  compares it on a million cells. That script also allows balancing to add 10 s.
-- **That each saved elevation has exactly the decimals that you asked for,** and that the shift is
-  the best in their steps. That's checked on generated sites of up to 5 by 5, and test/decimals.sh
-  checks the file on a million cells.
-- **That saving the grade never destroys a grid, the moves or the totals.** That's tried with paths,
-  links and hard links, and test/saving.sh tries redirected streams. The command can't see past a
-  pipe, so `--save-grade out.csv | tee out.csv` isn't caught.
-- That the limit on mass applies to the shifted grade alone, and that a crash leaves the older saved
-  grade or the new one.
-- That the limit on mass is 9 trillion tonnes, and that rounding leaves the average haul between the
-  shortest and the longest.
+`stet test --scripts` runs the tests of what's listed here. No proof covers these.
+
+### The library
+
+- **Planning ends without a panic.** That's tried on sites of up to a million cells. The search's
+  indexes and sums are checked as it runs, and no proof depends on which routes it picks.
+- **Hauls are within 3% of the least possible.** The top of src/flow.stet argues that this holds at
+  any size. Plans are compared with an exact solver's on dense sites of up to 11 by 11, and on sparse
+  ones up to 1,500 cells long. test/hauls_within_3_percent.sh tries sites that are built around a
+  known best plan, up to 1,000 by 1,000 and 200,000 cells long.
+- **Planning takes about as long as the table says.** test/slopes.sh allows 30 s for each of its even
+  slopes, and test/strips_in_a_minute.sh allows a minute for each of its long strips. slow/times.sh,
+  which is run by hand, times the kinds of ground in the table. No bound is known for every site.
+- **The kinds of volume can't be mixed.** The compiler enforces it, and test/volumes.sh checks that
+  it refuses to pass, add, compare or cast one as another. A caller can still convert on purpose, as
+  with `.units` or `from_decimal`.
+- **A plan can't be mixed with another site.** The compiler enforces it, and
+  test/plan_keeps_its_site.sh checks that it refuses to measure a plan on one, or to give a plan its
+  moves or distances.
+- **CSV is read as described above.** Each number lands in its own row and column, and is rounded to
+  the millimetre. One that's outside the limits becomes a missing elevation, and the others are kept.
+  The tests also cover the other ways to write a missing elevation, and which first lines are headers.
+- **`Regrade.new` accepts every site that it should,** and its steps are 1, 10 and 100 mm.
+- **The limit on mass is 9 trillion tonnes,** and applies to the shifted grade alone.
+- **The average haul is between the shortest and the longest,** despite rounding.
+
+### The command
+
+- **It hands the library your files and options as you gave them, and prints its answer.** Each move,
+  volume, distance and total is read back and checked, on generated sites of up to 5 by 5, and on one
+  of a million cells.
+- **It exits with the codes that are given above.**
+- **A grade that fits its decimals is saved, in the file that you named, and is the one that was
+  planned.** Planning that file gives the same moves and masses. That's compared on generated sites of
+  up to 5 by 5, along with the file's text and the lines about the shift, and test/balance.sh compares
+  it on a million cells. That script also allows balancing to add 10 s.
+- **Each saved elevation has exactly the decimals that you asked for,** and the shift is the best in
+  their steps. That's checked on generated sites of up to 5 by 5, and test/decimals.sh checks the file
+  on a million cells.
+- **Saving the grade never destroys a grid, the moves or the totals.** That's tried with paths, links
+  and hard links, and test/saving.sh tries redirected streams. The command can't see past a pipe, so
+  `--save-grade out.csv | tee out.csv` isn't caught.
+- **A crash leaves the older saved grade or the new one.**
